@@ -1,0 +1,33 @@
+fn history_of(length: Length, times: [Duration]) -> History {
+  var history = History(length)
+  for time in times { history.record(time) }
+  history
+}
+
+expect History(4).safe() is none and History(4).fastest() == 0s
+
+test "a lone hitch counts only while it's the latest sample" {
+  expect history_of(4, [5ms, 6ms, 5ms, 90ms]).safe() == 90ms
+  expect history_of(4, [5ms, 6ms, 5ms, 90ms, 5ms]).safe() == 6ms
+}
+
+test "a hitch that repeats is allowed for until one of them is forgotten" {
+  expect history_of(4, [80ms, 5ms, 90ms, 5ms]).safe() == 80ms
+  expect history_of(4, [80ms, 5ms, 90ms, 5ms, 5ms]).safe() == 5ms
+}
+
+// With so few values, samples often tie.
+type Millis = u8 where it < 8
+
+test "it agrees with sorting the last few samples" (samples: List<Millis>) {
+  length = each(1, 2, 3, 7)
+  times = samples.map(ms => Duration.from_ms(ms))
+  var history = History(length)
+  for at, time in times {
+    history.record(time)
+    recent = times[..at + 1].last_items(length).sorted()
+    forgiven = if recent.size == length { 1 } else { 0 }
+    expect history.fastest() == recent[0]
+    expect history.safe() == (recent.first_items(recent.size - forgiven).list() + [time]).max()
+  }
+}
