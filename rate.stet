@@ -1,0 +1,70 @@
+// Decides how many refreshes each picture stays on the screen for, which is called the interval.
+
+pub type Count = Size where it >= 1
+
+pub data RateRules {
+  // The rate drops one step after a run of this many missed refreshes.
+  misses_to_drop: Count = 3,
+  // It recovers one step after this many frames in a row with time to spare.
+  spare_frames_to_recover: Count = 60,
+  // The slowest rate is one frame for this many refreshes. With 1, the rate never drops.
+  max_interval: Count = 4,
+}
+
+// How a frame that reached the screen compares with the rate.
+// - `strained`: its work is too slow to keep this rate up.
+// - `kept`: its work fits this rate.
+// - `spare`: its work would fit the next faster rate, with room left over.
+pub type Effort = strained | kept | spare
+
+pub type Rate {
+  pub readonly rules: RateRules,
+  pub readonly interval: Count = 1,
+  pub readonly miss_run: Size = 0,
+  pub readonly spare_run: Size = 0,
+}
+  claim @interval <= @rules.max_interval
+  claim @miss_run < @rules.misses_to_drop and @spare_run < @rules.spare_frames_to_recover
+  claim every method { @rules == old @rules }
+
+pub fn Rate.new(rules: RateRules) -> Rate { Rate { rules } }
+
+// Misses that are reported together lower the rate by one step at most, since they come from a
+// single stall, such as a suspended machine.
+pub fn Rate.record_misses(edit self, count: Count) {
+  spec completes_run = old @miss_run + count >= (old @rules).misses_to_drop
+
+  claim @interval == min(old @interval + Int(completes_run), @rules.max_interval)
+  claim @miss_run == if completes_run { 0 } else { old @miss_run + count }
+  claim @spare_run == 0
+
+  @spare_run = 0
+  if count < @rules.misses_to_drop - @miss_run {
+    @miss_run += count
+  } else {
+    @miss_run = 0
+    if @interval < @rules.max_interval { @interval += 1 }
+  }
+}
+
+pub fn Rate.record_frame(edit self, effort: Effort) {
+  spec completes_run =
+    effort == :spare and old @spare_run + 1 == (old @rules).spare_frames_to_recover
+
+  claim @interval == max(old @interval - Int(completes_run), 1)
+  claim @spare_run == if effort == :spare and not completes_run { old @spare_run + 1 } else { 0 }
+  claim @miss_run == if effort == :strained { old @miss_run } else { 0 }
+
+  // Work that's a little too slow misses only every few refreshes. If the frames in between ended
+  // the run, it would stutter forever.
+  if effort != :strained { @miss_run = 0 }
+
+  if effort != :spare {
+    @spare_run = 0
+  } else if @spare_run + 1 < @rules.spare_frames_to_recover {
+    @spare_run += 1
+  } else {
+    @spare_run = 0
+    if @interval > 1 { @interval -= 1 }
+  }
+}
