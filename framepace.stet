@@ -1,3 +1,229 @@
 // A swap chain and frame pacer, which starts each frame as late as seems safe.
+//
+// A Pacer only decides. It names buffers by index, never waits and reads no clock. Each call takes
+// `now`, the time since the pacer was made, and the simulated display refreshes at every multiple
+// of the period. A `now` that's earlier than the last one counts as the last one, since threads may
+// read their clocks in one order and call in another.
 
 pub module
+
+import ./chain { Chain }
+import ./history { History }
+
+pub type BufferCount = chain.BufferCount
+pub type Fences = chain.Fences
+pub type HistoryLength = history.HistoryLength
+pub type WrongFrame = chain.WrongFrame
+
+// Which frame to show when several are ready.
+// - `queued` shows the oldest, so every frame is seen.
+// - `newest_only` shows the newest, and discards those before it.
+pub type Mode = queued | newest_only
+
+pub data Settings {
+  // The time between refreshes.
+  period: Duration = 16667us,
+  buffers: BufferCount = 3,
+  mode: Mode = :newest_only,
+  // How long before its refresh a frame is meant to be finished.
+  margin: Duration = 1ms,
+  // How many recent frames the predictions come from.
+  history: HistoryLength = 60,
+} where period > 0s and margin >= 0s
+
+pub data Frame {
+  number: Size,
+  buffer: Size,
+  started_at: Duration,
+  // The refresh that the frame is meant for, and so the time to simulate. It's never shown sooner.
+  show_at: Duration,
+}
+
+// The answer to `try_start`.
+// - `go`: simulate this frame now.
+// - `wait_until`: ask again at that time, or sooner if a fence moves, which may change the plan.
+// - `wait_for_fence`: no buffer is free, or the last frame is still being simulated.
+pub type Start = go(Frame) | wait_until(Duration) | wait_for_fence
+
+// A frame, and the refresh at which it reached the screen.
+pub data Displayed { frame: Frame, at: Duration }
+
+// How far the picture trails the input that its simulation read.
+pub fn Displayed.delay(self) -> Duration { @at - @frame.started_at }
+
+// The answer to `refresh`.
+// - `not_due`: it isn't time for a new picture.
+// - `blank`: the first frame hasn't arrived, which doesn't count as a miss.
+// - `missed`: no new frame was ready, so the old picture stays.
+// - `shown`: this frame replaces the old picture, whose buffer is released.
+pub type Refresh = not_due | blank | missed | shown(Displayed)
+
+// What's known about the latest frame to use a buffer.
+type Slot {
+  started_at: Duration = 0s,
+  show_at: Duration = 0s,
+  simulated_at: Duration = 0s,
+  drawn_at: Duration = 0s,
+}
+
+pub type Pacer {
+  pub readonly settings: Settings,
+  // When to call `refresh` next.
+  pub readonly next_refresh: Duration,
+  chain: Chain,
+  slots: List<Slot>,
+  simulation_times: History,
+  drawing_times: History,
+  now: Duration = 0s,
+  // The time that `try_start` last told its caller to wait for, until that frame starts.
+  planned_start: Duration? = none,
+  // A stage is timed from when it could have begun, so that the predictions include the time that
+  // its thread takes to wake.
+  simulating_since: Duration = 0s,
+  last_drawn_at: Duration = 0s,
+  last_show_at: Duration = 0s,
+}
+  claim @slots.size == @chain.buffers
+
+pub fn Pacer.new(settings: Settings) -> Pacer {
+  Pacer {
+    settings,
+    next_refresh: settings.period,
+    chain: Chain(settings.buffers),
+    slots: List.filled(settings.buffers, Slot {}),
+    simulation_times: History(settings.history, guess: settings.period),
+    drawing_times: History(settings.history, guess: settings.period),
+  }
+}
+
+pub fn Pacer.fences(self) -> Fences { @chain.fences() }
+
+// The number of the frame on the screen, or 0 before the first.
+pub fn Pacer.displayed(self) -> Size { @chain.shown }
+
+// Starts the next frame if a buffer is free and it's no longer safe to wait.
+pub fn Pacer.try_start(edit self, now: Duration) -> Start {
+  @now = max(@now, now)
+  if not @chain.can_start() { return :wait_for_fence }
+
+  // A caller that has waited as it was told always gets its frame. If it were sent on to the next
+  // refresh for waking late, one that always wakes late would never start.
+  reached_plan = if @planned_start is some(planned) and planned <= @now { planned } else { none }
+  since = reached_plan else @now
+  show_at = @first_reachable_refresh(since)
+  latest_safe_start = show_at - @lead()
+  if reached_plan is none and latest_safe_start > @now {
+    @planned_start = latest_safe_start
+    return :wait_until(latest_safe_start)
+  }
+
+  @planned_start = none
+  @simulating_since = since
+  @last_show_at = show_at
+  number = @chain.start()
+  @slots[@chain.buffer_of(number)] = Slot { started_at: @now, show_at }
+  :go(@frame(number))
+}
+
+// Completes a frame's simulation fence, so that it may be drawn.
+pub fn Pacer.signal_simulated(edit self, frame: Int, now: Duration) fails WrongFrame {
+  @chain.signal_simulated(frame)
+  @now = max(@now, now)
+  @slots[@chain.buffer_of(frame)].simulated_at = @now
+  @simulation_times.record(@now - @simulating_since)
+}
+
+// Returns the next frame to draw, if its simulation has finished. Several may be out at once.
+pub fn Pacer.begin_drawing(edit self) -> Frame? {
+  number = try @chain.begin_drawing()
+  @frame(number)
+}
+
+// Completes a frame's drawing fence, so that it may be shown. Frames have to finish in order.
+pub fn Pacer.signal_drawn(edit self, frame: Int, now: Duration) fails WrongFrame {
+  @chain.signal_drawn(frame)
+  @now = max(@now, now)
+  @drawing_times.record(@now - @drawing_since(frame))
+  @slots[@chain.buffer_of(frame)].drawn_at = @now
+  @last_drawn_at = @now
+}
+
+// Decides what the latest refresh shows. A frame that finished after that refresh waits for the
+// next one, however late this call is.
+pub fn Pacer.refresh(edit self, now: Duration) -> Refresh {
+  @now = max(@now, now)
+  if @now < @next_refresh { return :not_due }
+  at = @now.round_down(@settings.period)
+  @next_refresh = at + @frame_time()
+
+  number = @frame_to_show(at) else return if @chain.shown == 0 { :blank } else { :missed }
+  @chain.show(number)
+  :shown(Displayed { frame: @frame(number), at })
+}
+
+fn Pacer.frame_to_show(self, at: Duration) -> Size? {
+  var chosen: Size? = none
+  for number in @chain.shown + 1..@chain.drawn + 1 {
+    slot = @slot(number)
+    if slot.drawn_at > at or slot.show_at > at { break }
+    chosen = number
+    if @settings.mode == :queued { break }
+  }
+
+  chosen
+}
+
+// The refresh to aim the next frame at. This hopes for the best and `lead` fears the worst, so a
+// few slow frames make work start sooner, but never make it give up a refresh that it might meet.
+fn Pacer.first_reachable_refresh(self, start: Duration) -> Duration {
+  simulated_at = start + @simulation_times.fastest()
+  var earliest = max(max(simulated_at, @drawing_free_at(start)) + @drawing_times.fastest(), @now)
+  if @last_show_at >= @next_refresh {
+    earliest = max(earliest, @due_refresh_from(@last_show_at) + @frame_time())
+  }
+
+  // Each queued frame takes a turn, even a late one. Aiming past them keeps a hitch from leaving a
+  // backlog that never drains.
+  if @settings.mode == :queued {
+    earliest = max(earliest, @next_refresh + @frame_time() * (@chain.started - @chain.shown))
+  }
+
+  @due_refresh_from(earliest)
+}
+
+// How long before its refresh a frame starts.
+fn Pacer.lead(self) -> Duration {
+  @simulation_times.safe() + @drawing_times.safe() + @settings.margin
+}
+
+// The soonest that drawing could finish the frames that are already simulated.
+fn Pacer.drawing_free_at(self, now: Duration) -> Duration {
+  waiting = @chain.simulated - @chain.drawn
+  if waiting == 0 { return now }
+  fastest = @drawing_times.fastest()
+  max(now, @drawing_since(@chain.drawn + 1) + fastest) + fastest * (waiting - 1)
+}
+
+// When the oldest unfinished drawing could have begun.
+fn Pacer.drawing_since(self, number: Size) -> Duration {
+  max(@slot(number).simulated_at, @last_drawn_at)
+}
+
+// The first refresh at or after `time` at which a new picture is due.
+fn Pacer.due_refresh_from(self, time: Duration) -> Duration {
+  @next_refresh + max(time - @next_refresh, 0s).round_up(@frame_time())
+}
+
+fn Pacer.frame_time(self) -> Duration { @settings.period }
+
+fn Pacer.slot(self, number: Size) -> read Slot { @slots[@chain.buffer_of(number)] }
+
+fn Pacer.frame(self, number: Size) -> Frame {
+  slot = @slot(number)
+  Frame {
+    number,
+    buffer: @chain.buffer_of(number),
+    started_at: slot.started_at,
+    show_at: slot.show_at,
+  }
+}

@@ -1,6 +1,6 @@
 // Predicts how long a stage will take, from its most recent times.
 
-pub type Length = Size where it >= 1
+pub type HistoryLength = Size where it >= 1
 
 // Only the extremes are needed, so the samples are searched again only when one of those expires.
 type Extremes { fastest: Duration, slowest: Duration, second_slowest: Duration = 0s }
@@ -17,17 +17,20 @@ pub type History {
   ring: List<Duration>,
   next: Size = 0,
   is_full: Bool = false,
-  latest: Duration? = none,
-  extremes: Extremes = Extremes.of(0s),
+  latest: Duration,
+  extremes: Extremes,
 } where next < ring.size
 
-pub fn History.new(length: Length) -> History { History { ring: List.filled(length, 0s) } }
+// `guess` is the prediction until there's a sample.
+pub fn History.new(length: HistoryLength, guess: Duration) -> History {
+  History { ring: List.filled(length, 0s), latest: guess, extremes: Extremes.of(guess) }
+}
 
 pub fn History.record(edit self, time: Duration) {
   require time >= 0s
 
   expired = replace(edit @ring[@next], time)
-  if @latest is none {
+  if @next == 0 and not @is_full {
     @extremes = Extremes.of(time)
   } else if not @is_full or @extremes.fastest < expired < @extremes.second_slowest {
     @extremes.add(time)
@@ -42,15 +45,14 @@ pub fn History.record(edit self, time: Duration) {
   if @next == 0 { @is_full = true }
 }
 
-// The least time that it's reasonable to hope for, which is 0s until there's a sample.
+// The least time that it's reasonable to hope for.
 pub fn History.fastest(self) -> Duration { @extremes.fastest }
 
-// The time to allow for, or none until there's a sample.
+// The time to allow for.
 //
 // A full history forgives its one slowest sample, so that a lone hitch doesn't add delay for as
 // long as it's remembered. The latest sample always counts, since it may be the start of heavier
 // work.
-pub fn History.safe(self) -> Duration? {
-  latest = try @latest
-  if @is_full { max(@extremes.second_slowest, latest) } else { @extremes.slowest }
+pub fn History.safe(self) -> Duration {
+  if @is_full { max(@extremes.second_slowest, @latest) } else { @extremes.slowest }
 }

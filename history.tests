@@ -1,10 +1,10 @@
-fn history_of(length: Length, times: [Duration]) -> History {
-  var history = History(length)
+fn history_of(length: HistoryLength, times: [Duration]) -> History {
+  var history = History(length, 16ms)
   for time in times { history.record(time) }
   history
 }
 
-expect History(4).safe() is none and History(4).fastest() == 0s
+expect history_of(4, []).safe() == 16ms and history_of(4, []).fastest() == 16ms
 
 test "a lone hitch counts only while it's the latest sample" {
   expect history_of(4, [5ms, 6ms, 5ms, 90ms]).safe() == 90ms
@@ -22,7 +22,7 @@ type Millis = u8 where it < 8
 test "it agrees with sorting the last few samples" (samples: List<Millis>) {
   length = each(1, 2, 3, 7)
   times = samples.map(ms => Duration.from_ms(ms))
-  var history = History(length)
+  var history = History(length, 16ms)
   for at, time in times {
     history.record(time)
     recent = times[..at + 1].last_items(length).sorted()

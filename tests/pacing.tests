@@ -1,0 +1,93 @@
+import framepace { Mode, Pacer, Settings }
+import random
+import ./rehearsal { Rehearsal, work }
+
+fn every_10ms(mode: Mode) -> Settings { Settings { period: 10ms, mode, history: 8 } }
+
+// Tenths of a millisecond, up to one period.
+type Tenths = u8 where it <= 100
+
+test "steady work that fits misses nothing, and trails by just its time and the margin" (
+  simulate: Tenths,
+  draw: Tenths,
+) {
+  load = work(100us * simulate, 100us * draw)
+  total = load.simulate + load.draw + 1ms
+  buffers = total.round_up(10ms) / 10ms + each(1, 4)
+  var stage = Rehearsal(Settings { ..every_10ms(each(Mode.all)), buffers })
+  stage.run(400ms, _ => load)
+  expect stage.missed_at == []
+  settled = stage.shown_since(100ms)
+  expect settled.size == 30
+  expect settled.all(shown => shown.at == shown.frame.show_at and shown.delay() <= total)
+
+  // A simulation that's hardly ever idle can't get ahead by the whole margin.
+  if load.simulate <= 9ms { expect settled.all(shown => shown.delay() == total) }
+}
+
+test "the first frames are aimed far enough ahead for work that hasn't been measured" {
+  var stage = Rehearsal(every_10ms(:newest_only))
+  stage.run(100ms, _ => work(7200us, 5700us))
+  expect stage.missed_at == [] and stage.shown[0].at == 20ms
+}
+
+test "one late frame costs one refresh, and then the delay is what it was" {
+  mode = each(Mode.all)
+  var stage = Rehearsal(every_10ms(mode))
+  stage.run(400ms, frame => work(2ms, if frame.number == 20 { 6ms } else { 3ms }))
+  expect stage.missed_at == [210ms]
+  expect stage.shown.any(shown => shown.frame.number == 20) == (mode == :queued)
+  expect stage.shown_since(240ms).all(shown => shown.delay() == 6ms)
+}
+
+test "a backlog drains after a long hitch, however many buffers it filled" {
+  var stage = Rehearsal(Settings { ..every_10ms(each(Mode.all)), buffers: 8 })
+  stage.run(600ms, frame => work(2ms, if frame.number == 20 { 75ms } else { 3ms }))
+  expect stage.shown_since(450ms).map(shown => shown.delay()) == List.filled(15, 6ms)
+}
+
+test "work starts sooner as soon as it gets heavier, and later once that's forgotten" {
+  var stage = Rehearsal(every_10ms(each(Mode.all)))
+  stage.run(200ms, _ => work(1ms, 2ms))
+  stage.run(200ms, _ => work(1ms, 7ms))
+  expect stage.missed_at == [210ms] and stage.shown.last()?.delay() == 9ms
+  stage.run(200ms, _ => work(1ms, 2ms))
+  expect stage.missed_at == [210ms] and stage.shown.last()?.delay() == 4ms
+}
+
+test "a thread that always wakes late is allowed for, even with no margin" {
+  var stage = Rehearsal(Settings { ..every_10ms(each(Mode.all)), margin: 0s })
+  stage.oversleep = 3ms
+  stage.run(400ms, _ => work(500us, 500us))
+  expect stage.shown_since(100ms).map(shown => shown.delay()) == List.filled(30, 1ms)
+}
+
+test "a frame that finishes between a refresh and a late call waits for the next one" {
+  var pacer = Pacer(every_10ms(:newest_only))
+  :go(frame) = pacer.try_start(0s) else panic("the first frame starts at once")
+  expect pacer.try_start(1ms) == :wait_for_fence
+  pacer.signal_simulated(frame.number, 1ms)
+  expect pacer.begin_drawing() == frame
+  pacer.signal_drawn(frame.number, 21ms)
+  expect pacer.refresh(22ms) == :blank
+  expect pacer.refresh(29ms) == :not_due
+  expect pacer.refresh(31ms) is :shown(shown) and shown.at == 30ms and shown.frame == frame
+}
+
+test "the rules hold, and pictures keep coming, under any load" (seed: u32) {
+  var rng = random.new(seed)
+  var stage = Rehearsal(Settings {
+    period: 10ms,
+    buffers: rng.between(2, 6),
+    mode: each(Mode.all),
+    margin: 1ms * rng.below(15),
+    history: rng.between(1, 10),
+  })
+
+  stage.oversleep = 1ms * rng.below(4)
+  for _ in 0..4 {
+    (start, limit) = (stage.now, rng.between(1, 40))
+    stage.run(400ms, _ => work(1ms * rng.below(limit), 1ms * rng.below(limit)))
+    expect not stage.shown_since(start).is_empty()
+  }
+}

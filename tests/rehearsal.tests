@@ -1,0 +1,120 @@
+// Plays the three stages against a Pacer in made-up time, and checks the rules about buffers and
+// fences at every step, from its own records.
+
+import framepace { Displayed, Frame, Pacer, Settings }
+
+pub data Work { simulate: Duration, draw: Duration }
+
+pub fn work(simulate: Duration, draw: Duration) -> Work { Work { simulate, draw } }
+
+data Job { frame: Frame, work: Work, ends: Duration }
+data Finished { frame: Frame, at: Duration }
+
+pub type Rehearsal {
+  pub pacer: Pacer,
+  // How late the simulation wakes from each timed wait.
+  pub oversleep: Duration = 0s,
+  pub readonly now: Duration = 0s,
+  pub readonly shown: List<Displayed> = [],
+  pub readonly missed_at: List<Duration> = [],
+  alarm: Duration? = none,
+  simulating: Job? = none,
+  simulated: Deque<Job> = Deque(),
+  drawing: Job? = none,
+  drawn: List<Finished> = [],
+  buffers_in_use: Set<Size> = Set(),
+}
+
+pub fn Rehearsal.new(settings: Settings) -> Rehearsal { Rehearsal { pacer: Pacer(settings) } }
+
+// Runs for `time`, asking `load` how long each new frame takes.
+pub fn Rehearsal.run(edit self, time: Duration, load: fn(Frame) -> Work) {
+  end = @now + time
+  while @now < end {
+    @finish_jobs()
+    @draw()
+    if @drawing?.ends == @now { continue }  // Work that takes no time beats a refresh that it ties.
+    @refresh()
+    @simulate(load)
+    var next = min(end, @pacer.next_refresh)
+    if @alarm is some(alarm) { next = min(next, alarm + @oversleep) }
+    if @simulating is some(job) { next = min(next, job.ends) }
+    if @drawing is some(job) { next = min(next, job.ends) }
+    @now = next
+  }
+}
+
+pub fn Rehearsal.shown_since(self, time: Duration) -> List<Displayed> {
+  @shown.filter(displayed => displayed.at >= time)
+}
+
+fn Rehearsal.finish_jobs(edit self) {
+  if @simulating is some(job) and job.ends <= @now {
+    @pacer.signal_simulated(job.frame.number, @now)
+    @simulated.push_back(job)
+    @simulating = none
+  }
+
+  if @drawing is some(job) and job.ends <= @now {
+    @pacer.signal_drawn(job.frame.number, @now)
+    @drawn.push(Finished { frame: job.frame, at: @now })
+    @drawing = none
+  }
+}
+
+fn Rehearsal.simulate(edit self, load: fn(Frame) -> Work) {
+  if @simulating is not none { return }
+  if @alarm is some(alarm) and alarm <= @now < alarm + @oversleep { return }
+  @alarm = none
+  match @pacer.try_start(@now) {
+    :go(frame) => {
+      expect not @buffers_in_use.has(frame.buffer) and frame.buffer < @pacer.settings.buffers
+      expect frame.started_at == @now <= frame.show_at
+      @buffers_in_use.add(frame.buffer)
+      work = load(frame)
+      @simulating = Job { frame, work, ends: @now + work.simulate }
+    }
+    :wait_until(time) => {
+      expect time > @now
+      @alarm = time
+    }
+    :wait_for_fence => expect @buffers_in_use.size == @pacer.settings.buffers
+  }
+}
+
+fn Rehearsal.draw(edit self) {
+  if @drawing is not none { return }
+  next = @simulated.pop_front()
+  expect @pacer.begin_drawing() == next?.frame
+  if next is some(job) { @drawing = Job { ..job, ends: @now + job.work.draw } }
+}
+
+fn Rehearsal.refresh(edit self) {
+  ready = @drawn.filter(finished => finished.frame.show_at <= @now)
+  match @pacer.refresh(@now) {
+    :not_due => {}
+    :blank => expect ready.is_empty() and @shown.is_empty()
+    :missed => {
+      expect ready.is_empty() and not @shown.is_empty()
+      @missed_at.push(@now)
+    }
+    :shown(displayed) => {
+      expected = if @pacer.settings.mode == :queued { ready.first() } else { ready.last() }
+      expect displayed.frame == expected?.frame and displayed.at == @now
+      if @shown.last() is some(before) {
+        expect before.frame.number < displayed.frame.number
+        expect before.frame.show_at < displayed.frame.show_at
+        _ = @buffers_in_use.swap_remove(before.frame.buffer)
+      }
+
+      for finished in ready {
+        if finished.frame.number < displayed.frame.number {
+          _ = @buffers_in_use.swap_remove(finished.frame.buffer)
+        }
+      }
+
+      @drawn.retain(finished => finished.frame.number > displayed.frame.number)
+      @shown.push(displayed)
+    }
+  }
+}
