@@ -9,10 +9,13 @@ pub module
 
 import ./chain { Chain }
 import ./history { History }
+import ./rate { Effort, Rate }
 
 pub type BufferCount = chain.BufferCount
+pub type Count = rate.Count
 pub type Fences = chain.Fences
 pub type HistoryLength = history.HistoryLength
+pub type RateRules = rate.RateRules
 pub type WrongFrame = chain.WrongFrame
 
 // Which frame to show when several are ready.
@@ -29,7 +32,10 @@ pub data Settings {
   margin: Duration = 1ms,
   // How many recent frames the predictions come from.
   history: HistoryLength = 60,
-} where period > 0s and margin >= 0s
+  rate: RateRules = RateRules {},
+  // A frame has time to spare if, at the next faster rate, it would leave this much time unused.
+  spare_percent: Int = 15,
+} where period > 0s and margin >= 0s and 0 <= spare_percent < 100
 
 pub data Frame {
   number: Size,
@@ -58,12 +64,16 @@ pub fn Displayed.delay(self) -> Duration { @at - @frame.started_at }
 // - `shown`: this frame replaces the old picture, whose buffer is released.
 pub type Refresh = not_due | blank | missed | shown(Displayed)
 
+// How long a frame spends in each stage.
+data Cost { simulation: Duration = 0s, drawing: Duration = 0s }
+
 // What's known about the latest frame to use a buffer.
 type Slot {
   started_at: Duration = 0s,
   show_at: Duration = 0s,
   simulated_at: Duration = 0s,
   drawn_at: Duration = 0s,
+  cost: Cost = Cost {},
 }
 
 pub type Pacer {
@@ -71,6 +81,7 @@ pub type Pacer {
   // When to call `refresh` next.
   pub readonly next_refresh: Duration,
   chain: Chain,
+  rate: Rate,
   slots: List<Slot>,
   simulation_times: History,
   drawing_times: History,
@@ -90,6 +101,7 @@ pub fn Pacer.new(settings: Settings) -> Pacer {
     settings,
     next_refresh: settings.period,
     chain: Chain(settings.buffers),
+    rate: Rate(settings.rate),
     slots: List.filled(settings.buffers, Slot {}),
     simulation_times: History(settings.history, guess: settings.period),
     drawing_times: History(settings.history, guess: settings.period),
@@ -100,6 +112,9 @@ pub fn Pacer.fences(self) -> Fences { @chain.fences() }
 
 // The number of the frame on the screen, or 0 before the first.
 pub fn Pacer.displayed(self) -> Size { @chain.shown }
+
+// How many refreshes each picture is meant to stay for: 1 at the full rate, 2 at half, and so on.
+pub fn Pacer.interval(self) -> Size { @rate.interval }
 
 // Starts the next frame if a buffer is free and it's no longer safe to wait.
 pub fn Pacer.try_start(edit self, now: Duration) -> Start {
@@ -129,8 +144,10 @@ pub fn Pacer.try_start(edit self, now: Duration) -> Start {
 pub fn Pacer.signal_simulated(edit self, frame: Int, now: Duration) fails WrongFrame {
   @chain.signal_simulated(frame)
   @now = max(@now, now)
-  @slots[@chain.buffer_of(frame)].simulated_at = @now
-  @simulation_times.record(@now - @simulating_since)
+  edit slot = @slots[@chain.buffer_of(frame)]
+  slot.simulated_at = @now
+  slot.cost.simulation = @now - @simulating_since
+  @simulation_times.record(slot.cost.simulation)
 }
 
 // Returns the next frame to draw, if its simulation has finished. Several may be out at once.
@@ -143,22 +160,57 @@ pub fn Pacer.begin_drawing(edit self) -> Frame? {
 pub fn Pacer.signal_drawn(edit self, frame: Int, now: Duration) fails WrongFrame {
   @chain.signal_drawn(frame)
   @now = max(@now, now)
-  @drawing_times.record(@now - @drawing_since(frame))
-  @slots[@chain.buffer_of(frame)].drawn_at = @now
+  took = @now - @drawing_since(frame)
+  edit slot = @slots[@chain.buffer_of(frame)]
+  slot.drawn_at = @now
+  slot.cost.drawing = took
+  @drawing_times.record(took)
   @last_drawn_at = @now
 }
 
 // Decides what the latest refresh shows. A frame that finished after that refresh waits for the
-// next one, however late this call is.
+// next one, however late this call is. Any due refreshes that passed without a call were missed.
 pub fn Pacer.refresh(edit self, now: Duration) -> Refresh {
   @now = max(@now, now)
   if @now < @next_refresh { return :not_due }
   at = @now.round_down(@settings.period)
+  slept_through = ((at - @next_refresh).round_up(@frame_time())) / @frame_time()
+
+  // A change of rate doesn't move this, since a frame may already be on its way to it.
   @next_refresh = at + @frame_time()
 
-  number = @frame_to_show(at) else return if @chain.shown == 0 { :blank } else { :missed }
+  number = @frame_to_show(at) else {
+    if @chain.shown == 0 { return :blank }
+    @rate.record_misses(slept_through + 1)
+    return :missed
+  }
+
+  if @chain.shown > 0 and slept_through > 0 { @rate.record_misses(slept_through) }
+  @rate.record_frame(@effort(@slot(number).cost))
   @chain.show(number)
   :shown(Displayed { frame: @frame(number), at })
+}
+
+fn Pacer.effort(self, cost: Cost) -> Effort {
+  if not @fits(cost, @frame_time()) { return :strained }
+  if @rate.interval == 1 { return :kept }
+
+  // The predictions have to fit too. Otherwise frames would start too early for the faster rate,
+  // and recovering would itself cause a miss.
+  feared = Cost {
+    simulation: max(cost.simulation, @simulation_times.safe()),
+    drawing: max(cost.drawing, @drawing_times.safe()),
+  }
+
+  faster = @frame_time() - @settings.period
+  if @fits(feared, faster * (100 - @settings.spare_percent) / 100) { :spare } else { :kept }
+}
+
+// Whether frames of this cost can follow one another at this spacing. The stages overlap, as far as
+// there are buffers for them besides the one on the screen.
+fn Pacer.fits(self, cost: Cost, spacing: Duration) -> Bool {
+  max(cost.simulation, cost.drawing) <= spacing
+    and cost.simulation + cost.drawing + @settings.margin <= spacing * (@chain.buffers - 1)
 }
 
 fn Pacer.frame_to_show(self, at: Duration) -> Size? {
@@ -214,7 +266,7 @@ fn Pacer.due_refresh_from(self, time: Duration) -> Duration {
   @next_refresh + max(time - @next_refresh, 0s).round_up(@frame_time())
 }
 
-fn Pacer.frame_time(self) -> Duration { @settings.period }
+fn Pacer.frame_time(self) -> Duration { @settings.period * @rate.interval }
 
 fn Pacer.slot(self, number: Size) -> read Slot { @slots[@chain.buffer_of(number)] }
 

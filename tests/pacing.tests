@@ -1,4 +1,4 @@
-import framepace { Mode, Pacer, Settings }
+import framepace { Mode, Pacer, RateRules, Settings }
 import random
 import ./rehearsal { Rehearsal, work }
 
@@ -41,7 +41,8 @@ test "one late frame costs one refresh, and then the delay is what it was" {
 }
 
 test "a backlog drains after a long hitch, however many buffers it filled" {
-  var stage = Rehearsal(Settings { ..every_10ms(each(Mode.all)), buffers: 8 })
+  full_rate = RateRules { max_interval: 1 }
+  var stage = Rehearsal(Settings { ..every_10ms(each(Mode.all)), buffers: 8, rate: full_rate })
   stage.run(600ms, frame => work(2ms, if frame.number == 20 { 75ms } else { 3ms }))
   expect stage.shown_since(450ms).map(shown => shown.delay()) == List.filled(15, 6ms)
 }
@@ -82,6 +83,11 @@ test "the rules hold, and pictures keep coming, under any load" (seed: u32) {
     mode: each(Mode.all),
     margin: 1ms * rng.below(15),
     history: rng.between(1, 10),
+    rate: RateRules {
+      misses_to_drop: rng.between(1, 4),
+      spare_frames_to_recover: rng.between(1, 6),
+      max_interval: rng.between(1, 4),
+    },
   })
 
   stage.oversleep = 1ms * rng.below(4)

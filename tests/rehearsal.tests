@@ -17,6 +17,7 @@ pub type Rehearsal {
   pub readonly now: Duration = 0s,
   pub readonly shown: List<Displayed> = [],
   pub readonly missed_at: List<Duration> = [],
+  due: Duration,
   alarm: Duration? = none,
   simulating: Job? = none,
   simulated: Deque<Job> = Deque(),
@@ -25,7 +26,9 @@ pub type Rehearsal {
   buffers_in_use: Set<Size> = Set(),
 }
 
-pub fn Rehearsal.new(settings: Settings) -> Rehearsal { Rehearsal { pacer: Pacer(settings) } }
+pub fn Rehearsal.new(settings: Settings) -> Rehearsal {
+  Rehearsal { pacer: Pacer(settings), due: settings.period }
+}
 
 // Runs for `time`, asking `load` how long each new frame takes.
 pub fn Rehearsal.run(edit self, time: Duration, load: fn(Frame) -> Work) {
@@ -91,7 +94,16 @@ fn Rehearsal.draw(edit self) {
 
 fn Rehearsal.refresh(edit self) {
   ready = @drawn.filter(finished => finished.frame.show_at <= @now)
-  match @pacer.refresh(@now) {
+  interval = @pacer.interval()
+  outcome = @pacer.refresh(@now)
+
+  // Pictures are evenly spaced, and a new rate begins after the next one.
+  expect (outcome == :not_due) == (@now < @due)
+  if @now == @due { @due += @pacer.settings.period * interval }
+  if @pacer.interval() > interval { expect outcome == :missed }
+  if @pacer.interval() < interval { expect outcome is :shown(_) }
+
+  match outcome {
     :not_due => {}
     :blank => expect ready.is_empty() and @shown.is_empty()
     :missed => {

@@ -1,0 +1,91 @@
+import framepace { Mode, Pacer, RateRules, Settings }
+import ./rehearsal { Rehearsal, Work, work }
+
+fn every_10ms(mode: Mode) -> Settings {
+  Settings { period: 10ms, mode, history: 8, rate: RateRules { spare_frames_to_recover: 20 } }
+}
+
+// A stage that has just been forced down to half the rate.
+fn at_half_rate(mode: Mode) -> Rehearsal {
+  var stage = Rehearsal(every_10ms(mode))
+  stage.run(500ms, _ => work(2ms, 14ms))
+  expect stage.pacer.interval() == 2
+  stage
+}
+
+test "a stall lowers the rate at exactly the configured miss" {
+  misses_to_drop = each(1, 2, 3, 7)
+  rate = RateRules { misses_to_drop }
+  var stage = Rehearsal(Settings { ..every_10ms(each(Mode.all)), rate })
+  stage.run(205ms, frame => work(1ms, if frame.show_at > 200ms { 1h } else { 1ms }))
+  for misses in 0..misses_to_drop {
+    expect stage.missed_at.size == misses and stage.pacer.interval() == 1
+    stage.run(10ms, _ => work(1ms, 1h))
+  }
+
+  expect stage.missed_at.size == misses_to_drop and stage.pacer.interval() == 2
+}
+
+test "misses that are far apart never lower the rate" {
+  var stage = Rehearsal(every_10ms(each(Mode.all)))
+  stage.run(2s, frame => work(2ms, if frame.number % 20 == 0 { 12ms } else { 3ms }))
+  expect stage.missed_at.size == 9 and stage.pacer.interval() == 1
+}
+
+type Millis = u8 where 1 <= it <= 19
+
+test "steady work settles at the fastest rate that it fits" (simulate: Millis, draw: Millis) {
+  buffers = each(2, 3, 4)
+  load = work(1ms * simulate, 1ms * draw)
+  var stage = Rehearsal(Settings { ..every_10ms(each(Mode.all)), buffers, margin: 0s })
+  stage.run(2s, _ => load)
+
+  slowest_stage = Int(max(simulate, draw)).ceil_div(10)
+  interval = max(slowest_stage, Int(simulate + draw).ceil_div(10 * (buffers - 1)))
+  expect stage.pacer.interval() == interval
+  expect stage.missed_at.all(at => at < 1s)
+  expect stage.shown_since(1s).all(shown => shown.delay() == load.simulate + load.draw)
+}
+
+test "work that's too slow even for the slowest rate still isn't left to go stale" {
+  var stage = Rehearsal(Settings { ..every_10ms(each(Mode.all)), buffers: 6 })
+  stage.run(3s, _ => work(2ms, 70ms))
+  expect stage.pacer.interval() == 4
+  expect stage.shown_since(2s).size >= 12
+  expect stage.shown_since(2s).all(shown => shown.delay() == 73ms)
+}
+
+test "the rate recovers only after the whole run with time to spare, and without a miss" {
+  var stage = at_half_rate(each(Mode.all))
+  light = each(work(1ms, 2ms), work(7ms, 8ms))
+  (start, misses) = (stage.now, stage.missed_at.size)
+  while stage.pacer.interval() == 2 and stage.now < 2s { stage.run(10ms, _ => light) }
+
+  // The heavy frames have to leave the history of 8 before the run of 20 begins.
+  expect 20 <= stage.shown.count(shown => shown.frame.started_at >= start) <= 28
+  stage.run(1s, _ => light)
+  expect stage.pacer.interval() == 1 and stage.missed_at.size == misses
+}
+
+test "work that would only just fit the faster rate doesn't bring it back" {
+  var stage = at_half_rate(each(Mode.all))
+  load = each(work(2ms, 8501us), work(8501us, 2ms), work(8001us, 8ms))
+  stage.run(3s, _ => load)
+  expect stage.pacer.interval() == 2
+}
+
+test "one heavier frame in each run keeps the rate down" {
+  var stage = at_half_rate(each(Mode.all))
+  stage.run(3s, frame => work(1ms, if frame.number % 20 == 0 { 9ms } else { 2ms }))
+  expect stage.pacer.interval() == 2
+}
+
+test "a machine that was suspended for years drops one step, and carries on" {
+  var stage = Rehearsal(every_10ms(each(Mode.all)))
+  stage.run(101ms, _ => work(1ms, 1ms))
+  var pacer = copy stage.pacer
+  later = 24h * 3650
+  expect pacer.refresh(later + 1ms) == :missed
+  expect pacer.interval() == 2 and pacer.next_refresh == later + 10ms
+  expect pacer.try_start(later + 1ms) is :go(frame) and frame.show_at == later + 10ms
+}
