@@ -23,7 +23,12 @@ pub type WrongFrame = chain.WrongFrame
 // - `newest_only` shows the newest, and discards those before it.
 pub type Mode = queued | newest_only
 
+// A picture's size in pixels.
+pub data Extent { width: Count, height: Count }
+
 pub data Settings {
+  // The size of the frames, until `resize` is called.
+  extent: Extent = Extent { width: 1920, height: 1080 },
   // The time between refreshes.
   period: Duration = 16667us,
   buffers: BufferCount = 3,
@@ -40,6 +45,9 @@ pub data Settings {
 pub data Frame {
   number: Size,
   buffer: Size,
+  extent: Extent,
+  // The buffer is unused or has another size, so the simulation has to allocate it first.
+  needs_allocation: Bool,
   started_at: Duration,
   // The refresh that the frame is meant for, and so the time to simulate. It's never shown sooner.
   show_at: Duration,
@@ -69,6 +77,8 @@ data Cost { simulation: Duration = 0s, drawing: Duration = 0s }
 
 // What's known about the latest frame to use a buffer.
 type Slot {
+  extent: Extent,
+  needs_allocation: Bool = true,
   started_at: Duration = 0s,
   show_at: Duration = 0s,
   simulated_at: Duration = 0s,
@@ -80,6 +90,8 @@ pub type Pacer {
   pub readonly settings: Settings,
   // When to call `refresh` next.
   pub readonly next_refresh: Duration,
+  // The size of the next frame to start.
+  pub readonly extent: Extent,
   chain: Chain,
   rate: Rate,
   slots: List<Slot>,
@@ -100,9 +112,10 @@ pub fn Pacer.new(settings: Settings) -> Pacer {
   Pacer {
     settings,
     next_refresh: settings.period,
+    extent: settings.extent,
     chain: Chain(settings.buffers),
     rate: Rate(settings.rate),
-    slots: List.filled(settings.buffers, Slot {}),
+    slots: List.filled(settings.buffers, Slot { extent: settings.extent }),
     simulation_times: History(settings.history, guess: settings.period),
     drawing_times: History(settings.history, guess: settings.period),
   }
@@ -115,6 +128,10 @@ pub fn Pacer.displayed(self) -> Size { @chain.shown }
 
 // How many refreshes each picture is meant to stay for: 1 at the full rate, 2 at half, and so on.
 pub fn Pacer.interval(self) -> Size { @rate.interval }
+
+// Sets the size of the frames that start from now on. Those in flight are shown at their old size,
+// so nothing stalls, and each buffer is replaced when it next comes free.
+pub fn Pacer.resize(edit self, extent: Extent) { @extent = extent }
 
 // Starts the next frame if a buffer is free and it's no longer safe to wait.
 pub fn Pacer.try_start(edit self, now: Duration) -> Start {
@@ -136,7 +153,9 @@ pub fn Pacer.try_start(edit self, now: Duration) -> Start {
   @simulating_since = since
   @last_show_at = show_at
   number = @chain.start()
-  @slots[@chain.buffer_of(number)] = Slot { started_at: @now, show_at }
+  edit slot = @slots[@chain.buffer_of(number)]
+  needs_allocation = number <= @chain.buffers or slot.extent != @extent
+  slot = Slot { extent: @extent, needs_allocation, started_at: @now, show_at }
   :go(@frame(number))
 }
 
@@ -275,6 +294,8 @@ fn Pacer.frame(self, number: Size) -> Frame {
   Frame {
     number,
     buffer: @chain.buffer_of(number),
+    extent: slot.extent,
+    needs_allocation: slot.needs_allocation,
     started_at: slot.started_at,
     show_at: slot.show_at,
   }

@@ -1,4 +1,4 @@
-import framepace { Mode, Pacer, RateRules, Settings }
+import framepace { Extent, Mode, Pacer, RateRules, Settings }
 import random
 import ./rehearsal { Rehearsal, work }
 
@@ -75,6 +75,17 @@ test "a frame that finishes between a refresh and a late call waits for the next
   expect pacer.refresh(31ms) is :shown(shown) and shown.at == 30ms and shown.frame == frame
 }
 
+test "a resize lets frames in flight finish, misses nothing, and allocates each buffer once" {
+  var stage = Rehearsal(every_10ms(each(Mode.all)))
+  small = Extent { width: 640, height: 360 }
+  stage.run(108ms, _ => work(6ms, 7ms))
+  stage.pacer.resize(small)
+  stage.run(100ms, _ => work(6ms, 7ms))
+  frames = stage.shown_since(108ms).map(shown => shown.frame)
+  expect frames.map(frame => frame.extent.width).first_items(4) == [1920, 1920, 640, 640]
+  expect frames.count(frame => frame.needs_allocation) == 3 and stage.missed_at == []
+}
+
 test "the rules hold, and pictures keep coming, under any load" (seed: u32) {
   var rng = random.new(seed)
   var stage = Rehearsal(Settings {
@@ -92,6 +103,7 @@ test "the rules hold, and pictures keep coming, under any load" (seed: u32) {
 
   stage.oversleep = 1ms * rng.below(4)
   for _ in 0..4 {
+    stage.pacer.resize(Extent { width: rng.between(1, 2), height: rng.between(1, 2) })
     (start, limit) = (stage.now, rng.between(1, 40))
     stage.run(400ms, _ => work(1ms * rng.below(limit), 1ms * rng.below(limit)))
     expect not stage.shown_since(start).is_empty()

@@ -1,7 +1,7 @@
 // Plays the three stages against a Pacer in made-up time, and checks the rules about buffers and
 // fences at every step, from its own records.
 
-import framepace { Displayed, Frame, Pacer, Settings }
+import framepace { Displayed, Extent, Frame, Pacer, Settings }
 
 pub data Work { simulate: Duration, draw: Duration }
 
@@ -24,6 +24,7 @@ pub type Rehearsal {
   drawing: Job? = none,
   drawn: List<Finished> = [],
   buffers_in_use: Set<Size> = Set(),
+  allocated: Map<Size, Extent> = Map(),
 }
 
 pub fn Rehearsal.new(settings: Settings) -> Rehearsal {
@@ -74,6 +75,9 @@ fn Rehearsal.simulate(edit self, load: fn(Frame) -> Work) {
       expect not @buffers_in_use.has(frame.buffer) and frame.buffer < @pacer.settings.buffers
       expect frame.started_at == @now <= frame.show_at
       @buffers_in_use.add(frame.buffer)
+      expect frame.extent == @pacer.extent
+      expect frame.needs_allocation == (@allocated.get(frame.buffer) != frame.extent)
+      @allocated[frame.buffer] = frame.extent
       work = load(frame)
       @simulating = Job { frame, work, ends: @now + work.simulate }
     }
