@@ -10,12 +10,14 @@ pub module
 import ./chain { Chain }
 import ./history { History }
 import ./rate { Effort, Rate }
+import ./report
 
 pub type BufferCount = chain.BufferCount
 pub type Count = rate.Count
 pub type Fences = chain.Fences
 pub type HistoryLength = history.HistoryLength
 pub type RateRules = rate.RateRules
+pub type Report = report.Report
 pub type WrongFrame = chain.WrongFrame
 
 // Which frame to show when several are ready.
@@ -92,6 +94,7 @@ pub type Pacer {
   pub readonly next_refresh: Duration,
   // The size of the next frame to start.
   pub readonly extent: Extent,
+  pub readonly report: Report,
   chain: Chain,
   rate: Rate,
   slots: List<Slot>,
@@ -113,6 +116,7 @@ pub fn Pacer.new(settings: Settings) -> Pacer {
     settings,
     next_refresh: settings.period,
     extent: settings.extent,
+    report: Report.new(),
     chain: Chain(settings.buffers),
     rate: Rate(settings.rate),
     slots: List.filled(settings.buffers, Slot { extent: settings.extent }),
@@ -132,6 +136,9 @@ pub fn Pacer.interval(self) -> Size { @rate.interval }
 // Sets the size of the frames that start from now on. Those in flight are shown at their old size,
 // so nothing stalls, and each buffer is replaced when it next comes free.
 pub fn Pacer.resize(edit self, extent: Extent) { @extent = extent }
+
+// Returns the report and begins a new one, for a caller that logs each second or each take.
+pub fn Pacer.take_report(edit self) -> Report { replace(edit @report, Report.new()) }
 
 // Starts the next frame if a buffer is free and it's no longer safe to wait.
 pub fn Pacer.try_start(edit self, now: Duration) -> Start {
@@ -200,14 +207,26 @@ pub fn Pacer.refresh(edit self, now: Duration) -> Refresh {
 
   number = @frame_to_show(at) else {
     if @chain.shown == 0 { return :blank }
-    @rate.record_misses(slept_through + 1)
+    @record_misses(slept_through + 1)
     return :missed
   }
 
-  if @chain.shown > 0 and slept_through > 0 { @rate.record_misses(slept_through) }
+  if @chain.shown > 0 and slept_through > 0 { @record_misses(slept_through) }
   @rate.record_frame(@effort(@slot(number).cost))
+  displayed = Displayed { frame: @frame(number), at }
+  @report.record_frame(
+    displayed.delay(),
+    is_late: at > displayed.frame.show_at,
+    discarded: number - @chain.shown - 1,
+  )
+
   @chain.show(number)
-  :shown(Displayed { frame: @frame(number), at })
+  :shown(displayed)
+}
+
+fn Pacer.record_misses(edit self, count: Count) {
+  @rate.record_misses(count)
+  @report.record_misses(count)
 }
 
 fn Pacer.effort(self, cost: Cost) -> Effort {

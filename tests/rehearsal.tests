@@ -46,6 +46,19 @@ pub fn Rehearsal.run(edit self, time: Duration, load: fn(Frame) -> Work) {
     if @drawing is some(job) { next = min(next, job.ends) }
     @now = next
   }
+
+  @check_report()
+}
+
+fn Rehearsal.check_report(self) {
+  report = @pacer.report
+  delays = @shown.map(shown => (shown.at - shown.frame.started_at).micros())
+  expect report.shown == @shown.size and report.missed == @missed_at.size
+  expect report.late == @shown.count(shown => shown.at != shown.frame.show_at)
+  expect report.discarded == (@shown.last()?.frame.number else 0) - @shown.size
+  expect report.last_delay.micros() == (delays.last() else 0)
+  expect report.worst_delay.micros() == (delays.max() else 0)
+  expect report.mean_delay().micros() == delays.sum() / max(delays.size, 1)
 }
 
 pub fn Rehearsal.shown_since(self, time: Duration) -> List<Displayed> {

@@ -1,0 +1,43 @@
+// Totals of what has reached the screen, and how fresh it was.
+
+pub type Report {
+  // Due refreshes that got a new picture, and those that didn't. Counting begins at the first
+  // picture.
+  pub readonly shown: Size = 0,
+  pub readonly missed: Int = 0,
+  // Frames that were shown after the refresh that they were meant for.
+  pub readonly late: Size = 0,
+  // Finished frames that newest-only display passed over.
+  pub readonly discarded: Size = 0,
+  // A frame's delay runs from the start of its simulation to the refresh that shows it.
+  pub readonly last_delay: Duration = 0s,
+  pub readonly worst_delay: Duration = 0s,
+  total_delay: Duration = 0s,
+}
+
+Report is Equal
+
+Report is Shown {
+  fn text(self) -> Text {
+    "{@shown} shown, {@missed} missed, {@late} late, {@discarded} discarded, "
+      + "delay {@mean_delay()} on average and {@worst_delay} at worst"
+  }
+}
+
+internal fn Report.new() -> Report { Report {} }
+
+// This is 0s if nothing has been shown.
+pub fn Report.mean_delay(self) -> Duration {
+  if @shown == 0 { 0s } else { @total_delay / @shown }
+}
+
+internal fn Report.record_misses(edit self, count: Int) { @missed += count }
+
+internal fn Report.record_frame(edit self, delay: Duration, is_late: Bool, discarded: Size) {
+  @shown += 1
+  @late += Int(is_late)
+  @discarded += discarded
+  @last_delay = delay
+  @worst_delay = max(@worst_delay, delay)
+  @total_delay += delay
+}

@@ -1,0 +1,45 @@
+// Every rehearsal also compares the report with its own records.
+
+import framepace { Mode, Settings }
+import ./rehearsal { Rehearsal, work }
+
+fn after_one_hitch(mode: Mode) -> Rehearsal {
+  var stage = Rehearsal(Settings { period: 10ms, mode, history: 4 })
+  stage.run(205ms, frame => work(2ms, if frame.number == 10 { 6ms } else { 3ms }))
+  stage
+}
+
+test "a late frame is shown late when queued, and discarded when only the newest is wanted" {
+  queued = after_one_hitch(:queued).pacer.report
+  newest = after_one_hitch(:newest_only).pacer.report
+  expect (queued.shown, queued.missed, queued.late, queued.discarded) == (18, 1, 1, 0)
+  expect (newest.shown, newest.missed, newest.late, newest.discarded) == (18, 1, 0, 1)
+}
+
+test "taking the report begins a new one" {
+  var pacer = copy after_one_hitch(:queued).pacer
+  expect pacer.take_report().shown == 18
+  expect "{pacer.report}"
+    == "0 shown, 0 missed, 0 late, 0 discarded, delay 0s on average and 0s at worst"
+}
+
+test "refreshes that the display slept through are missed, though a frame was ready" {
+  var stage = Rehearsal(Settings { period: 10ms })
+  stage.run(109500us, _ => work(1ms, 1ms))
+  var pacer = copy stage.pacer
+  _ = pacer.take_report()
+  slept = each(0, 1, 2, 3, 500)
+  expect pacer.refresh(119ms + 10ms * slept) is :shown(_)
+  expect pacer.report.missed == slept and pacer.report.last_delay == 3ms + 10ms * slept
+  expect pacer.interval() == if slept < 3 { 1 } else { 2 }
+}
+
+test "at half the rate, only every other refresh can be missed" {
+  var stage = Rehearsal(Settings { period: 10ms })
+  stage.run(500ms, _ => work(2ms, 14ms))
+  var pacer = copy stage.pacer
+  _ = pacer.take_report()
+  expect pacer.interval() == 2
+  _ = pacer.refresh(pacer.next_refresh + 80ms)
+  expect pacer.report.shown + pacer.report.missed == 5
+}
