@@ -1,0 +1,133 @@
+import cores
+import framepace { Displayed, Extent, Frame, Mode, Settings }
+import sim
+import tasks
+import framepace/threads { AlreadyRunning, Stage }
+
+// It's unique, so these tests wouldn't compile if the chain ever copied a buffer.
+unique type Picture { extent: Extent, simulated: Int = 0, drawn: Int = 0 }
+
+locked port Wall = threads.SwapChain<Picture>
+
+data Broken { stage: Stage }
+
+// Runs one stage, which checks each buffer that it gets, and then calls `then`.
+fn run<E>(stage: Stage, then: fn(Frame) fails E) {
+  match stage {
+    :simulation => threads.simulate(
+      Wall,
+      extent => Picture { extent },
+      (frame, edit picture) => {
+        expect picture.extent == frame.extent and picture.drawn <= Wall.fences().released
+        expect (picture.drawn == 0) == frame.needs_allocation
+        then(frame)
+        picture.simulated = frame.number
+      },
+    )
+    :drawing => threads.draw(Wall, (frame, edit picture) => {
+      expect picture.simulated == frame.number and picture.drawn < frame.number
+      then(frame)
+      picture.drawn = frame.number
+    })
+    :display => {
+      var last = 0
+      threads.display(Wall, (shown, picture) => {
+        expect picture.drawn == shown.frame.number > last and picture.extent == shown.frame.extent
+        expect shown.frame.show_at <= shown.at <= Wall.now()
+        last = shown.frame.number
+        then(shown.frame)
+      })
+    }
+  }
+}
+
+fn pause(time: Duration) { _ = tasks.sleep(time) }
+
+test "three threads pass whole frames in order, however they interleave" {
+  settings = Settings { period: 10ms, mode: each(Mode.all), buffers: each(2, 3) }
+  with Wall = threads.new<Picture>(settings) {
+    simulate(only: [], () => cores.each(3, core => {
+      stage = Stage.all[core]
+      run(stage, frame => {
+        pause(1ms * ((frame.number * 7 + core * 3) % 13))
+        if stage == :drawing and frame.number == 4 { Wall.resize(Extent { width: 4, height: 3 }) }
+        if stage == :display and frame.number >= 12 {
+          expect frame.extent.width == 4
+          Wall.close()
+        }
+      })
+    }))
+
+    report = Wall.report()
+    expect report.shown + report.discarded >= 12
+    if settings.mode == :queued { expect report.shown == 12 and report.discarded == 0 }
+  }
+}
+
+test "threads start just in time, slow down for heavy work and then recover" {
+  sim.set_max_delay(0ms)
+  with Wall = threads.new<Picture>(Settings { period: 20ms, mode: each(Mode.all) }) {
+    cores.each(4, core => if Stage.all.get(core) is some(stage) {
+      run(stage, frame => {
+        is_heavy = stage == :drawing and 2s <= frame.started_at < 4s
+        if stage != :display {
+          pause(if is_heavy { 25ms } else { 3ms })
+        }
+      })
+    } else {
+      for (from, interval, delay) in [(1010ms, 1, 7ms), (3010ms, 2, 29ms), (10010ms, 1, 7ms)] {
+        pause(from - Wall.now())
+        _ = Wall.take_report()
+        pause(960ms)
+        report = Wall.take_report()
+        expect (Wall.interval(), report.missed, report.shown) == (interval, 0, 48 / interval)
+        expect report.worst_delay == delay
+      }
+
+      Wall.close()
+    })
+  }
+}
+
+test "a failure in one stage reaches its caller, and ends the other two" {
+  broken = each(Stage.all)
+  with Wall = threads.new<Picture>(Settings {}) {
+    outcomes = simulate(only: [], () => tasks.map(Stage.all, stage => {
+      run(stage, frame => if stage == broken and frame.number >= 3 {
+        fail Broken { stage }
+      }) catch Broken(_) {
+        return true
+      }
+
+      false
+    }))
+
+    expect outcomes == Stage.all.map(stage => stage == broken)
+  }
+}
+
+test "a deadline on one stage ends all three" {
+  limited = each(Stage.all)
+  with Wall = threads.new<Picture>(Settings {}) {
+    tasks.each_index(3, at => {
+      stage = Stage.all[at]
+      _ = tasks.within(if stage == limited { 95ms } else { forever }, () => run(stage, _ => {}))
+    })
+
+    expect Wall.now() < 120ms and Wall.report().shown >= 3
+  }
+}
+
+test "a second thread for a stage is refused, and the first carries on" {
+  doubled = each(Stage.all)
+  with Wall = threads.new<Picture>(Settings {}) {
+    tasks.each_index(4, at => if Stage.all.get(at) is some(stage) {
+      run(stage, frame => if stage == :display and frame.number >= 20 { Wall.close() })
+    } else {
+      pause(50ms)
+      expect run(doubled, _ => {}) fails AlreadyRunning { .. }
+    })
+
+    expect Wall.fences().released >= 19
+  }
+}
