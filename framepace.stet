@@ -131,7 +131,7 @@ pub fn Pacer.fences(self) -> Fences { @chain.fences() }
 pub fn Pacer.displayed(self) -> Size { @chain.shown }
 
 // How many refreshes each picture is meant to stay for: 1 at the full rate, 2 at half, and so on.
-pub fn Pacer.interval(self) -> Size { @rate.interval }
+pub fn Pacer.interval(self) -> Count { @rate.interval }
 
 // Sets the size of the frames that start from now on. Those in flight are shown at their old size,
 // so nothing stalls, and each buffer is replaced when it next comes free.

@@ -1,6 +1,6 @@
 // Decides how many refreshes each picture stays on the screen for, which is called the interval.
 
-pub type Count = Size where it >= 1
+pub type Count = Int where it >= 1
 
 pub data RateRules {
   // The rate drops one step after a run of this many missed refreshes.
@@ -20,11 +20,11 @@ pub type Effort = strained | kept | spare
 pub type Rate {
   pub readonly rules: RateRules,
   pub readonly interval: Count = 1,
-  pub readonly miss_run: Size = 0,
-  pub readonly spare_run: Size = 0,
+  pub readonly miss_run: Int = 0,
+  pub readonly spare_run: Int = 0,
 }
   claim @interval <= @rules.max_interval
-  claim @miss_run < @rules.misses_to_drop and @spare_run < @rules.spare_frames_to_recover
+  claim 0 <= @miss_run < @rules.misses_to_drop and 0 <= @spare_run < @rules.spare_frames_to_recover
   claim every method { @rules == old @rules }
 
 pub fn Rate.new(rules: RateRules) -> Rate { Rate { rules } }

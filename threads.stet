@@ -12,7 +12,7 @@
 pub module
 
 import tasks { Notify }
-import ./framepace { Displayed, Extent, Fences, Frame, Pacer, Report, Settings }
+import ./framepace { Count, Displayed, Extent, Fences, Frame, Pacer, Report, Settings }
 
 // A wait that can be woken may run a millisecond over, so this much of its end uses the timer.
 const precise_stretch = 2ms
@@ -122,7 +122,7 @@ pub fn SwapChain.now(self) -> Duration uses Clock { Clock.monotonic() - @origin 
 
 pub fn SwapChain.fences(self) -> Fences { @pacer.fences() }
 
-pub fn SwapChain.interval(self) -> Size { @pacer.interval() }
+pub fn SwapChain.interval(self) -> Count { @pacer.interval() }
 
 pub fn SwapChain.report(self) -> Report { @pacer.report }
 
