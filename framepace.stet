@@ -109,7 +109,15 @@ pub type Pacer {
   last_drawn_at: Duration = 0s,
   last_show_at: Duration = 0s,
 }
-  claim @slots.size == @chain.buffers
+  claim @slots.size == @chain.buffers == @settings.buffers and @rate.rules == @settings.rate
+  // Each fence, the screen and the rate are changed by one method alone.
+  claim every pub method except [signal_simulated] {
+    @fences().simulated == (old self).fences().simulated
+  }
+  claim every pub method except [signal_drawn] { @fences().drawn == (old self).fences().drawn }
+  claim every pub method except [refresh] {
+    @displayed() == (old self).displayed() and identical(@rate, old @rate)
+  }
 
 pub fn Pacer.new(settings: Settings) -> Pacer {
   Pacer {
@@ -142,6 +150,12 @@ pub fn Pacer.take_report(edit self) -> Report { replace(edit @report, Report.new
 
 // Starts the next frame if a buffer is free and it's no longer safe to wait.
 pub fn Pacer.try_start(edit self, now: Duration) -> Start {
+  claim if result is :go(frame) {
+    frame.number == old @chain.started + 1 and @has_to_itself(frame)
+  }
+
+  claim never allocates
+
   @now = max(@now, now)
   if not @chain.can_start() { return :wait_for_fence }
 
@@ -168,6 +182,10 @@ pub fn Pacer.try_start(edit self, now: Duration) -> Start {
 
 // Completes a frame's simulation fence, so that it may be drawn.
 pub fn Pacer.signal_simulated(edit self, frame: Int, now: Duration) fails WrongFrame {
+  claim succeeds == (old @chain.simulated < frame == old @chain.started)
+  claim @fences().simulated == if succeeds { frame } else { (old self).fences().simulated }
+  claim never allocates
+
   @chain.signal_simulated(frame)
   @now = max(@now, now)
   edit slot = @slots[@chain.buffer_of(frame)]
@@ -178,12 +196,27 @@ pub fn Pacer.signal_simulated(edit self, frame: Int, now: Duration) fails WrongF
 
 // Returns the next frame to draw, if its simulation has finished. Several may be out at once.
 pub fn Pacer.begin_drawing(edit self) -> Frame? {
+  claim (result is not none) == (old @chain.handed_to_draw < @fences().simulated)
+  claim if result is some(frame) {
+    @fences().drawn < frame.number <= @fences().simulated and @has_to_itself(frame)
+  }
+
+  claim if result is some(frame) {
+    frame.number == old @chain.handed_to_draw + 1 == @chain.handed_to_draw
+  }
+
+  claim never allocates
+
   number = try @chain.begin_drawing()
   @frame(number)
 }
 
 // Completes a frame's drawing fence, so that it may be shown. Frames have to finish in order.
 pub fn Pacer.signal_drawn(edit self, frame: Int, now: Duration) fails WrongFrame {
+  claim succeeds == (old @chain.drawn + 1 == frame <= old @chain.handed_to_draw)
+  claim @fences().drawn == if succeeds { frame } else { (old self).fences().drawn }
+  claim never allocates
+
   @chain.signal_drawn(frame)
   @now = max(@now, now)
   took = @now - @drawing_since(frame)
@@ -197,6 +230,42 @@ pub fn Pacer.signal_drawn(edit self, frame: Int, now: Duration) fails WrongFrame
 // Decides what the latest refresh shows. A frame that finished after that refresh waits for the
 // next one, however late this call is. Any due refreshes that passed without a call were missed.
 pub fn Pacer.refresh(edit self, now: Duration) -> Refresh {
+  claim if result is :shown(shown) {
+    (old self).displayed() < shown.frame.number <= @fences().drawn
+      and @displayed() == shown.frame.number
+      and shown.frame.show_at <= shown.at
+      and @has_to_itself(shown.frame)
+  } else {
+    @displayed() == (old self).displayed()
+  }
+
+  // A ready frame is never held back.
+  claim (result == :not_due) == (@now < old @next_refresh)
+  claim if result is :blank | :missed {
+    not @is_ready(@displayed() + 1, @now.round_down(@settings.period))
+  }
+
+  claim if result is :shown(shown) {
+    shown.at == @now.round_down(@settings.period)
+      and @is_right_to_show(shown.frame.number, (old self).displayed(), shown.at)
+  }
+
+  // The rate falls only when the report's new misses complete a run, and always when a miss does.
+  claim if @interval() > (old self).interval() {
+    old @rate.miss_run + @report.missed - old @report.missed >= @settings.rate.misses_to_drop
+  }
+
+  claim if result == :missed and old @rate.miss_run + 1 == @settings.rate.misses_to_drop {
+    @interval() == min((old self).interval() + 1, @settings.rate.max_interval)
+  }
+
+  // It rises only with a frame that completes a run with time to spare.
+  claim if @interval() < (old self).interval() {
+    result is :shown(_) and old @rate.spare_run + 1 == @settings.rate.spare_frames_to_recover
+  }
+
+  claim never allocates
+
   @now = max(@now, now)
   if @now < @next_refresh { return :not_due }
   at = @now.round_down(@settings.period)
@@ -229,6 +298,29 @@ fn Pacer.record_misses(edit self, count: Count) {
   @report.record_misses(count)
 }
 
+// The frame has the buffer that the rotation gives it, and no other frame that's on the screen or
+// in flight has that one.
+spec fn Pacer.has_to_itself(self, frame: Frame) -> Bool {
+  frame.buffer == (frame.number - 1) % @settings.buffers
+    and every other in max(@chain.shown, 1)..@chain.started + 1 {
+      other == frame.number or (other - 1) % @settings.buffers != frame.buffer
+    }
+}
+
+// Queued display takes the oldest frame, and newest-only the last of those that are ready in a row.
+spec fn Pacer.is_right_to_show(self, number: Int, previous: Int, at: Duration) -> Bool {
+  number > previous and @is_ready(number, at) and match @settings.mode {
+    :queued => number == previous + 1
+    :newest_only => not @is_ready(number + 1, at)
+  }
+}
+
+// The frame was finished by this refresh, and isn't meant for a later one.
+spec fn Pacer.is_ready(self, number: Int, at: Duration) -> Bool {
+  slot = @slots[(number - 1) % @slots.size]
+  number <= @chain.drawn and max(slot.drawn_at, slot.show_at) <= at
+}
+
 fn Pacer.effort(self, cost: Cost) -> Effort {
   if not @fits(cost, @frame_time()) { return :strained }
   if @rate.interval == 1 { return :kept }
@@ -252,15 +344,21 @@ fn Pacer.fits(self, cost: Cost, spacing: Duration) -> Bool {
 }
 
 fn Pacer.frame_to_show(self, at: Duration) -> Size? {
-  var chosen: Size? = none
-  for number in @chain.shown + 1..@chain.drawn + 1 {
-    slot = @slot(number)
-    if slot.drawn_at > at or slot.show_at > at { break }
-    chosen = number
-    if @settings.mode == :queued { break }
+  claim (result is not none) == @is_ready(@chain.shown + 1, at)
+  claim if result is some(number) { @is_right_to_show(number, @chain.shown, at) }
+
+  last = if @settings.mode == :queued { min(@chain.shown + 1, @chain.drawn) } else { @chain.drawn }
+  var chosen = @chain.shown
+  while chosen < last {
+    invariant @chain.shown <= chosen <= last
+    invariant chosen == @chain.shown or (@is_ready(@chain.shown + 1, at) and @is_ready(chosen, at))
+
+    next = @slot(chosen + 1)
+    if next.drawn_at > at or next.show_at > at { break }
+    chosen += 1
   }
 
-  chosen
+  if chosen > @chain.shown { chosen } else { none }
 }
 
 // The refresh to aim the next frame at. This hopes for the best and `lead` fears the worst, so a

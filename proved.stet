@@ -1,0 +1,71 @@
+// Laws about the rate over whole histories. This file is only here for its proofs.
+
+import ./rate { Count, Effort, Rate, RateRules }
+
+pub type Event = misses(Count) | frame(Effort)
+
+// The misses since the last frame that fit its rate.
+spec fn miss_run(events: [Event]) -> Int {
+  last = events.last() else return 0
+  match last {
+    :misses(count) => miss_run(events[..events.size - 1]) + count
+    :frame(:strained) => miss_run(events[..events.size - 1])
+    :frame(_) => 0
+  }
+}
+
+spec fn ends_with_spare_frames(events: [Event], count: Int) -> Bool {
+  count <= events.size
+    and every at in events.size - count..events.size { events[at] == :frame(:spare) }
+}
+
+fn record(edit rate: Rate, event: Event) {
+  match event {
+    :misses(count) => rate.record_misses(count)
+    :frame(effort) => rate.record_frame(effort)
+  }
+}
+
+// Returns how the last event changes the interval, whatever came before it.
+pub fn last_change(rules: RateRules, events: [Event]) -> Int {
+  claim -1 <= result <= 1
+  claim if result == 1 { miss_run(events) >= rules.misses_to_drop }
+  claim if result == -1 {
+    ends_with_spare_frames(events, rules.spare_frames_to_recover)
+  }
+
+  var rate = Rate(rules), change = 0
+  for at, event in events {
+    invariant rate.rules == rules and -1 <= change <= 1
+    invariant rate.miss_run <= miss_run(events[..at])
+    invariant ends_with_spare_frames(events[..at], rate.spare_run)
+    invariant if change == 1 { miss_run(events[..at]) >= rules.misses_to_drop }
+    invariant if change == -1 {
+      ends_with_spare_frames(events[..at], rules.spare_frames_to_recover)
+    }
+
+    before = rate.interval
+    record(edit rate, event)
+    change = rate.interval - before
+  }
+
+  change
+}
+
+// From any state, the configured number of misses in a row lowers the rate, if it can go lower.
+pub fn miss_in_a_row(edit rate: Rate) {
+  claim rate.interval == min(old rate.interval + 1, rate.rules.max_interval)
+
+  spec start = rate
+  for done in 0..rate.rules.misses_to_drop {
+    invariant rate.rules == start.rules
+    invariant if start.miss_run + done < start.rules.misses_to_drop {
+      rate.interval == start.interval and rate.miss_run == start.miss_run + done
+    } else {
+      rate.interval == min(start.interval + 1, start.rules.max_interval)
+        and rate.miss_run == start.miss_run + done - start.rules.misses_to_drop
+    }
+
+    rate.record_misses(1)
+  }
+}
