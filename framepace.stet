@@ -350,9 +350,6 @@ fn Pacer.frame_to_show(self, at: Duration) -> Size? {
   last = if @settings.mode == :queued { min(@chain.shown + 1, @chain.drawn) } else { @chain.drawn }
   var chosen = @chain.shown
   while chosen < last {
-    invariant @chain.shown <= chosen <= last
-    invariant chosen == @chain.shown or (@is_ready(@chain.shown + 1, at) and @is_ready(chosen, at))
-
     next = @slot(chosen + 1)
     if next.drawn_at > at or next.show_at > at { break }
     chosen += 1

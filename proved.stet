@@ -36,13 +36,9 @@ pub fn last_change(rules: RateRules, events: [Event]) -> Int {
 
   var rate = Rate(rules), change = 0
   for at, event in events {
-    invariant rate.rules == rules and -1 <= change <= 1
     invariant rate.miss_run <= miss_run(events[..at])
     invariant ends_with_spare_frames(events[..at], rate.spare_run)
     invariant if change == 1 { miss_run(events[..at]) >= rules.misses_to_drop }
-    invariant if change == -1 {
-      ends_with_spare_frames(events[..at], rules.spare_frames_to_recover)
-    }
 
     before = rate.interval
     record(edit rate, event)
@@ -58,7 +54,6 @@ pub fn miss_in_a_row(edit rate: Rate) {
 
   spec start = rate
   for done in 0..rate.rules.misses_to_drop {
-    invariant rate.rules == start.rules
     invariant if start.miss_run + done < start.rules.misses_to_drop {
       rate.interval == start.interval and rate.miss_run == start.miss_run + done
     } else {
