@@ -250,16 +250,26 @@ pub fn Pacer.refresh(edit self, now: Duration) -> Refresh {
       and @is_right_to_show(shown.frame.number, (old self).displayed(), shown.at)
   }
 
-  // The rate falls only when the report's new misses complete a run, and always when a miss does.
+  // Every miss that's reported counts toward a drop, and nothing else does.
+  claim if result is :not_due | :blank { identical(@rate, old @rate) and @report == old @report }
+  claim if result == :blank { @displayed() == 0 }
+  claim if result == :missed {
+    run = old @rate.miss_run + @report.missed - old @report.missed
+    completes_run = run >= @settings.rate.misses_to_drop
+    @report.missed > old @report.missed
+      and @rate.spare_run == 0
+      and @rate.miss_run == (if completes_run { 0 } else { run })
+      and @interval()
+        == min((old self).interval() + Int(completes_run), @settings.rate.max_interval)
+  }
+
+  claim @rate.miss_run <= old @rate.miss_run + @report.missed - old @report.missed
   claim if @interval() > (old self).interval() {
     old @rate.miss_run + @report.missed - old @report.missed >= @settings.rate.misses_to_drop
   }
 
-  claim if result == :missed and old @rate.miss_run + 1 == @settings.rate.misses_to_drop {
-    @interval() == min((old self).interval() + 1, @settings.rate.max_interval)
-  }
-
-  // It rises only with a frame that completes a run with time to spare.
+  // The rate rises only with a frame that completes a run with time to spare.
+  claim @rate.spare_run <= old @rate.spare_run + 1
   claim if @interval() < (old self).interval() {
     result is :shown(_) and old @rate.spare_run + 1 == @settings.rate.spare_frames_to_recover
   }
