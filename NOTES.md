@@ -1,7 +1,7 @@
 # Notes
 
 ## Open questions about the spec
-- **What ends a "run of misses"?** Work that takes 20 ms on a 16.7 ms display never misses twice in a row, so a strict reading would let it stutter forever. Here a run is ended only by a frame whose work fits the current rate. A frame that was too slow for it neither adds to the run nor ends it. Misses that do come in a row always count.
+- **What ends a "run of misses"?** Work that takes 20 ms on a 16.7 ms display never misses twice in a row, so a strict reading would let it stutter forever. Here a run is ended only by a frame whose work fits the current rate. A frame that was too slow for it neither adds to the run nor ends it. Misses that do come in a row always count. Uneven work, in which frames that fit keep ending the run, stays at its rate and shows up as misses in the report.
 - **May newest-only display show a frame early?** Here it may not. A frame is simulated for one refresh, so showing it sooner would make motion jump and leave that refresh with nothing new. "Newest" means the newest finished frame whose refresh has come.
 
 ## Rules that must always hold
@@ -12,3 +12,15 @@
 5. The rate recovers only after the configured run of frames with time to spare.
 6. Work starts as late as seems safe: steady work that fits the rate misses no refresh, and trails the camera by no more than its own time and the margin.
 7. The report tells the truth: every due refresh is counted once, as shown or as missed.
+
+## Other rules
+- A miss is a due refresh that gets no new picture, even if the program was just idle. A late frame isn't a second miss, and nothing is missed before the first picture.
+- Work fits a rate if each stage takes at most one frame's time, and both together, with the margin, take at most one frame's time for each buffer that isn't on the screen.
+- A frame has time to spare only if the predictions fit the faster rate too. So heavy frames have to leave the history before the run toward recovery begins.
+- A new rate begins after the next due refresh.
+- Due refreshes that the display sleeps through are all reported as missed, but lower the rate by one step at most. The spacing of pictures restarts from the refresh at which it wakes.
+- A stage is predicted to take as long as its slowest recent frame, including its thread's time to wake. A full history forgives its one slowest sample, unless that's the latest.
+- An unmeasured stage is assumed to take a whole period, so the first picture is meant for the second refresh.
+- A frame is aimed past a refresh only if even the fastest recent times couldn't meet it, or an earlier frame needs it. Each frame is meant for a later refresh than the one before.
+- A resize keeps the history, so predictions follow the new size as they follow any change of load.
+- Closing the chain doesn't show the frames in flight, and a closed chain can't be reopened.
