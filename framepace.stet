@@ -133,7 +133,16 @@ pub fn Pacer.new(settings: Settings) -> Pacer {
   }
 }
 
-pub fn Pacer.fences(self) -> Fences { @chain.fences() }
+// A caller with its own GPU fences may reuse the buffer of any frame up to `released`.
+pub fn Pacer.fences(self) -> Fences {
+  claim result.simulated == @chain.simulated and result.drawn == @chain.drawn
+  claim result.released == max(@displayed() - 1, 0)
+
+  // Nothing is released while it's on the screen, or on its way there.
+  claim every number in 1..result.released + 1 { number < @displayed() and number <= result.drawn }
+
+  @chain.fences()
+}
 
 // The number of the frame on the screen, or 0 before the first.
 pub fn Pacer.displayed(self) -> Size { @chain.shown }
@@ -153,6 +162,12 @@ pub fn Pacer.try_start(edit self, now: Duration) -> Start {
   claim if result is :go(frame) {
     frame.number == old @chain.started + 1 and @has_to_itself(frame)
   }
+
+  // It waits for a fence just when the last frame is being simulated, or the last to use the next
+  // buffer hasn't been released.
+  claim (result == :wait_for_fence)
+    == (@fences().simulated < old @chain.started
+      or @fences().released < old @chain.started + 1 - @settings.buffers)
 
   claim never allocates
 

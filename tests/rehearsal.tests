@@ -1,7 +1,7 @@
 // Plays the three stages against a Pacer in made-up time, and checks the rules about buffers and
 // fences at every step, from its own records.
 
-import framepace { Displayed, Extent, Frame, Pacer, Settings }
+import framepace { Displayed, Extent, Fences, Frame, Pacer, Settings }
 
 pub data Work { simulate: Duration, draw: Duration }
 
@@ -25,6 +25,7 @@ pub type Rehearsal {
   drawn: List<Finished> = [],
   buffers_in_use: Set<Size> = Set(),
   allocated: Map<Size, Extent> = Map(),
+  fences: Fences = Fences { simulated: 0, drawn: 0, released: 0 },
 }
 
 pub fn Rehearsal.new(settings: Settings) -> Rehearsal {
@@ -40,6 +41,7 @@ pub fn Rehearsal.run(edit self, time: Duration, load: fn(Frame) -> Work) {
     if @drawing?.ends == @now { continue }  // Work that takes no time beats a refresh that it ties.
     @refresh()
     @simulate(load)
+    expect @pacer.fences() == @fences
     var next = min(end, @pacer.next_refresh)
     if @alarm is some(alarm) { next = min(next, alarm + @oversleep) }
     if @simulating is some(job) { next = min(next, job.ends) }
@@ -68,12 +70,14 @@ pub fn Rehearsal.shown_since(self, time: Duration) -> List<Displayed> {
 fn Rehearsal.finish_jobs(edit self) {
   if @simulating is some(job) and job.ends <= @now {
     @pacer.signal_simulated(job.frame.number, @now)
+    @fences.simulated += 1
     @simulated.push_back(job)
     @simulating = none
   }
 
   if @drawing is some(job) and job.ends <= @now {
     @pacer.signal_drawn(job.frame.number, @now)
+    @fences.drawn += 1
     @drawn.push(Finished { frame: job.frame, at: @now })
     @drawing = none
   }
@@ -133,17 +137,20 @@ fn Rehearsal.refresh(edit self) {
       if @shown.last() is some(before) {
         expect before.frame.number < displayed.frame.number
         expect before.frame.show_at < displayed.frame.show_at
-        _ = @buffers_in_use.swap_remove(before.frame.buffer)
+        @release(before.frame)
       }
 
       for finished in ready {
-        if finished.frame.number < displayed.frame.number {
-          _ = @buffers_in_use.swap_remove(finished.frame.buffer)
-        }
+        if finished.frame.number < displayed.frame.number { @release(finished.frame) }
       }
 
       @drawn.retain(finished => finished.frame.number > displayed.frame.number)
       @shown.push(displayed)
     }
   }
+}
+
+fn Rehearsal.release(edit self, frame: Frame) {
+  _ = @buffers_in_use.swap_remove(frame.buffer)
+  @fences.released = frame.number
 }
