@@ -18,7 +18,7 @@
 - Work fits a rate if each stage takes at most one frame's time, and both together, with the margin, take at most one frame's time for each buffer that isn't on the screen.
 - A frame has time to spare only if the predictions fit the faster rate too. So heavy frames have to leave the history before the run toward recovery begins.
 - A new rate begins after the next due refresh.
-- Due refreshes that the display sleeps through are all reported as missed, but lower the rate by one step at most. The spacing of pictures restarts from the refresh at which it wakes.
+- Due refreshes that the display sleeps through are all reported as missed, but lower the rate by one step at most. The spacing of pictures restarts from the refresh at which it wakes, and a frame that's shown there doesn't count toward recovery.
 - A stage is predicted to take as long as its slowest recent frame, including its thread's time to wake. A full history forgives its one slowest sample, unless that's the latest.
 - An unmeasured stage is assumed to take a whole period, so the first picture is meant for the second refresh.
 - A frame is aimed past a refresh only if even the fastest recent times couldn't meet it, or an earlier frame needs it. Each frame is meant for a later refresh than the one before.

@@ -269,18 +269,18 @@ pub fn Pacer.refresh(edit self, now: Duration) -> Refresh {
   claim if result is :not_due | :blank { identical(@rate, old @rate) and @report == old @report }
   claim if result == :blank { @displayed() == 0 }
   claim if result == :missed {
-    run = old @rate.miss_run + @report.missed - old @report.missed
-    completes_run = run >= @settings.rate.misses_to_drop
     @report.missed > old @report.missed
-      and @rate.spare_run == 0
-      and @rate.miss_run == (if completes_run { 0 } else { run })
-      and @interval()
-        == min((old self).interval() + Int(completes_run), @settings.rate.max_interval)
+      and @rate.miss_run == if @completes_run(old self) { 0 } else { @run_after(old self) }
   }
 
-  claim @rate.miss_run <= old @rate.miss_run + @report.missed - old @report.missed
-  claim if @interval() > (old self).interval() {
-    old @rate.miss_run + @report.missed - old @report.missed >= @settings.rate.misses_to_drop
+  claim @rate.miss_run <= @run_after(old self)
+  claim if @interval() > (old self).interval() { @completes_run(old self) }
+
+  // Misses have their whole effect even if they were slept through, and a frame is then shown.
+  claim if @report.missed > old @report.missed {
+    @rate.spare_run == 0
+      and @interval()
+        == min((old self).interval() + Int(@completes_run(old self)), @settings.rate.max_interval)
   }
 
   // The rate rises only with a frame that completes a run with time to spare.
@@ -305,8 +305,12 @@ pub fn Pacer.refresh(edit self, now: Duration) -> Refresh {
     return :missed
   }
 
-  if @chain.shown > 0 and slept_through > 0 { @record_misses(slept_through) }
-  @rate.record_frame(@effort(@slot(number).cost))
+  has_missed = @chain.shown > 0 and slept_through > 0
+  if has_missed { @record_misses(slept_through) }
+
+  // If this frame counted toward recovery, it could undo the drop before anyone had seen it.
+  effort = @effort(@slot(number).cost)
+  @rate.record_frame(if has_missed and effort == :spare { :kept } else { effort })
   displayed = Displayed { frame: @frame(number), at }
   @report.record_frame(
     displayed.delay(),
@@ -321,6 +325,15 @@ pub fn Pacer.refresh(edit self, now: Duration) -> Refresh {
 fn Pacer.record_misses(edit self, count: Count) {
   @rate.record_misses(count)
   @report.record_misses(count)
+}
+
+// The run of misses that a refresh began with, plus those that it has reported.
+spec fn Pacer.run_after(self, before: Pacer) -> Int {
+  before.rate.miss_run + @report.missed - before.report.missed
+}
+
+spec fn Pacer.completes_run(self, before: Pacer) -> Bool {
+  @run_after(before) >= @settings.rate.misses_to_drop
 }
 
 // The frame has the buffer that the rotation gives it, and no other frame that's on the screen or

@@ -89,3 +89,31 @@ test "a machine that was suspended for years drops one step, and carries on" {
   expect pacer.interval() == 2 and pacer.next_refresh == later + 10ms
   expect pacer.try_start(later + 1ms) is :go(frame) and frame.show_at == later + 10ms
 }
+
+// Lets the display sleep through this many due refreshes, and then show a frame that's waiting.
+fn sleep_through(edit stage: Rehearsal, count: Int) {
+  misses = stage.missed_at.size
+  frame_time = stage.pacer.settings.period * stage.pacer.interval()
+  stage.display_wakes_at = stage.pacer.next_refresh + frame_time * count
+  stage.run(stage.display_wakes_at - stage.now + 1us, _ => work(1ms, 1ms))
+  expect stage.missed_at.size == misses + count and stage.shown.last()?.at == stage.display_wakes_at
+}
+
+test "misses that are slept through lower the rate, even if one spare frame would restore it" {
+  rate = RateRules { spare_frames_to_recover: each(1, 2) }
+  var stage = Rehearsal(Settings { ..every_10ms(each(Mode.all)), rate })
+  stage.run(101ms, _ => work(1ms, 1ms))
+  for interval in [2, 3, 4, 4] {
+    sleep_through(edit stage, 3)
+    expect stage.pacer.interval() == interval
+  }
+}
+
+test "one miss that's slept through starts the run toward recovery again" {
+  var stage = at_half_rate(each(Mode.all))
+  stage.run(400ms, _ => work(1ms, 1ms))
+  sleep_through(edit stage, 1)
+  shown = stage.shown.size
+  while stage.pacer.interval() == 2 and stage.now < 3s { stage.run(10ms, _ => work(1ms, 1ms)) }
+  expect stage.shown.size == shown + 20
+}

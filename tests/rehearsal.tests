@@ -14,6 +14,8 @@ pub type Rehearsal {
   pub pacer: Pacer,
   // How late the simulation wakes from each timed wait.
   pub oversleep: Duration = 0s,
+  // The display thread makes no calls before this time.
+  pub display_wakes_at: Duration = 0s,
   pub readonly now: Duration = 0s,
   pub readonly shown: List<Displayed> = [],
   pub readonly missed_at: List<Duration> = [],
@@ -39,10 +41,10 @@ pub fn Rehearsal.run(edit self, time: Duration, load: fn(Frame) -> Work) {
     @finish_jobs()
     @draw()
     if @drawing?.ends == @now { continue }  // Work that takes no time beats a refresh that it ties.
-    @refresh()
+    if @now >= @display_wakes_at { @refresh() }
     @simulate(load)
     expect @pacer.fences() == @fences
-    var next = min(end, @pacer.next_refresh)
+    var next = min(end, max(@pacer.next_refresh, @display_wakes_at))
     if @alarm is some(alarm) { next = min(next, alarm + @oversleep) }
     if @simulating is some(job) { next = min(next, job.ends) }
     if @drawing is some(job) { next = min(next, job.ends) }
@@ -114,26 +116,32 @@ fn Rehearsal.draw(edit self) {
 }
 
 fn Rehearsal.refresh(edit self) {
-  ready = @drawn.filter(finished => finished.frame.show_at <= @now)
-  interval = @pacer.interval()
+  at = @now.round_down(@pacer.settings.period)
+  ready = @drawn.filter(finished => finished.at <= at and finished.frame.show_at <= at)
+  (interval, misses) = (@pacer.interval(), @missed_at.size)
   outcome = @pacer.refresh(@now)
 
   // Pictures are evenly spaced, and a new rate begins after the next one.
   expect (outcome == :not_due) == (@now < @due)
-  if @now == @due { @due += @pacer.settings.period * interval }
-  if @pacer.interval() > interval { expect outcome == :missed }
-  if @pacer.interval() < interval { expect outcome is :shown(_) }
+  if @now >= @due {
+    while @due < at {
+      if not @shown.is_empty() { @missed_at.push(@due) }
+      @due += @pacer.settings.period * interval
+    }
+
+    @due = at + @pacer.settings.period * interval
+  }
 
   match outcome {
     :not_due => {}
     :blank => expect ready.is_empty() and @shown.is_empty()
     :missed => {
       expect ready.is_empty() and not @shown.is_empty()
-      @missed_at.push(@now)
+      @missed_at.push(at)
     }
     :shown(displayed) => {
       expected = if @pacer.settings.mode == :queued { ready.first() } else { ready.last() }
-      expect displayed.frame == expected?.frame and displayed.at == @now
+      expect displayed.frame == expected?.frame and displayed.at == at
       if @shown.last() is some(before) {
         expect before.frame.number < displayed.frame.number
         expect before.frame.show_at < displayed.frame.show_at
@@ -148,6 +156,9 @@ fn Rehearsal.refresh(edit self) {
       @shown.push(displayed)
     }
   }
+
+  if @pacer.interval() > interval { expect @missed_at.size > misses }
+  if @pacer.interval() < interval { expect outcome is :shown(_) and @missed_at.size == misses }
 }
 
 fn Rehearsal.release(edit self, frame: Frame) {
