@@ -110,16 +110,25 @@ pub type Pacer {
   last_show_at: Duration = 0s,
 }
   claim @slots.size == @chain.buffers == @settings.buffers and @rate.rules == @settings.rate
+  claim @now >= 0s and @next_refresh > 0s
   // Each fence, the screen and the rate are changed by one method alone.
   claim every pub method except [signal_simulated] {
     @fences().simulated == (old self).fences().simulated
   }
   claim every pub method except [signal_drawn] { @fences().drawn == (old self).fences().drawn }
   claim every pub method except [refresh] {
-    @displayed() == (old self).displayed() and identical(@rate, old @rate)
+    @displayed() == (old self).displayed()
+      and identical(@rate, old @rate)
+      and @next_refresh == old @next_refresh
   }
 
+  claim every pub method except [refresh, take_report] { @report == old @report }
+
 pub fn Pacer.new(settings: Settings) -> Pacer {
+  claim result.settings == settings and result.next_refresh == settings.period
+  claim result.displayed() == 0 and result.report.is_blank()
+  claim result.interval() == 1 and result.rate.miss_run == 0 and result.rate.spare_run == 0
+
   Pacer {
     settings,
     next_refresh: settings.period,
@@ -155,7 +164,11 @@ pub fn Pacer.interval(self) -> Count { @rate.interval }
 pub fn Pacer.resize(edit self, extent: Extent) { @extent = extent }
 
 // Returns the report and begins a new one, for a caller that logs each second or each take.
-pub fn Pacer.take_report(edit self) -> Report { replace(edit @report, Report.new()) }
+pub fn Pacer.take_report(edit self) -> Report {
+  claim result == old @report and @report.is_blank()
+
+  replace(edit @report, Report.new())
+}
 
 // Starts the next frame if a buffer is free and it's no longer safe to wait.
 pub fn Pacer.try_start(edit self, now: Duration) -> Start {
@@ -256,18 +269,43 @@ pub fn Pacer.refresh(edit self, now: Duration) -> Refresh {
 
   // A ready frame is never held back.
   claim (result == :not_due) == (@now < old @next_refresh)
-  claim if result is :blank | :missed {
-    not @is_ready(@displayed() + 1, @now.round_down(@settings.period))
+  claim if result is :blank | :missed { not @is_ready(@displayed() + 1, @latest_refresh()) }
+
+  claim if result is :shown(shown) {
+    shown.at == @latest_refresh()
+      and @is_right_to_show(shown.frame.number, (old self).displayed(), shown.at)
+  }
+
+  // Pictures are evenly spaced, and from the first one on, each due refresh is counted once.
+  claim @next_refresh
+    == if result == :not_due {
+      old @next_refresh
+    } else {
+      @latest_refresh() + (old self).frame_time()
+    }
+
+  claim if (old self).displayed() == 0 { @report.missed == old @report.missed }
+  claim if (old self).displayed() > 0 and result != :not_due and @next_refresh < forever {
+    (old self).has_due_before(
+      @latest_refresh(),
+      count: @report.missed - old @report.missed - Int(result == :missed),
+    )
   }
 
   claim if result is :shown(shown) {
-    shown.at == @now.round_down(@settings.period)
-      and @is_right_to_show(shown.frame.number, (old self).displayed(), shown.at)
+    @report.adds_frame(
+      old @report,
+      delay: shown.at - shown.frame.started_at,
+      is_late: shown.at != shown.frame.show_at,
+      discarded: shown.frame.number - (old self).displayed() - 1,
+    )
+  } else {
+    @report.has_same_frames(old @report)
   }
 
   // Every miss that's reported counts toward a drop, and nothing else does.
   claim if result is :not_due | :blank { identical(@rate, old @rate) and @report == old @report }
-  claim if result == :blank { @displayed() == 0 }
+  claim if result is :blank | :missed { (result == :blank) == (@displayed() == 0) }
   claim if result == :missed {
     @report.missed > old @report.missed
       and @rate.miss_run == if @completes_run(old self) { 0 } else { @run_after(old self) }
@@ -325,6 +363,15 @@ pub fn Pacer.refresh(edit self, now: Duration) -> Refresh {
 fn Pacer.record_misses(edit self, count: Count) {
   @rate.record_misses(count)
   @report.record_misses(count)
+}
+
+spec fn Pacer.latest_refresh(self) -> Duration { @now.round_down(@settings.period) }
+
+// Exactly this many due refreshes come before `at`, beginning with the next one.
+spec fn Pacer.has_due_before(self, at: Duration, count: Int) -> Bool {
+  spacing = @settings.period.micros() * @interval()
+  first = @next_refresh.micros()
+  count >= 0 and first + (count - 1) * spacing < at.micros() <= first + count * spacing
 }
 
 // The run of misses that a refresh began with, plus those that it has reported.

@@ -41,3 +41,28 @@ internal fn Report.record_frame(edit self, delay: Duration, is_late: Bool, disca
   @worst_delay = max(@worst_delay, delay)
   @total_delay += delay
 }
+
+internal spec fn Report.is_blank(self) -> Bool {
+  @shown == @missed == @late == @discarded == 0
+    and @last_delay == @worst_delay == @total_delay == 0s
+}
+
+// The totals for frames are those of `before`, with this one frame added.
+internal spec fn Report.adds_frame(
+  self,
+  before: Report,
+  delay: Duration,
+  is_late: Bool,
+  discarded: Int,
+) -> Bool {
+  @shown == before.shown + 1
+    and @late == before.late + Int(is_late)
+    and @discarded == before.discarded + discarded
+    and @last_delay == delay
+    and @worst_delay == max(before.worst_delay, delay)
+    and @total_delay == before.total_delay + delay
+}
+
+internal spec fn Report.has_same_frames(self, before: Report) -> Bool {
+  self == Report { ..before, missed: @missed }
+}

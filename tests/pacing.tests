@@ -104,6 +104,7 @@ test "the rules hold, and pictures keep coming, under any load" (seed: u32) {
   stage.oversleep = 1ms * rng.below(4)
   for _ in 0..4 {
     stage.pacer.resize(Extent { width: rng.between(1, 2), height: rng.between(1, 2) })
+    stage.display_wakes_at = stage.now + 1ms * rng.below(80)
     (start, limit) = (stage.now, rng.between(1, 40))
     stage.run(400ms, _ => work(1ms * rng.below(limit), 1ms * rng.below(limit)))
     expect not stage.shown_since(start).is_empty()

@@ -43,3 +43,22 @@ test "at half the rate, only every other refresh can be missed" {
   _ = pacer.refresh(pacer.next_refresh + 80ms)
   expect pacer.report.shown + pacer.report.missed == 5
 }
+
+test "refreshes that the display slept through before the first picture aren't missed" {
+  var stage = Rehearsal(Settings { period: 10ms, mode: each(Mode.all) })
+  stage.display_wakes_at = 100ms
+  stage.run(101ms, _ => work(1ms, 1ms))
+  expect stage.shown.size == 1 and stage.pacer.report.missed == 0 and stage.pacer.interval() == 1
+}
+
+test "at a reduced rate, waking between two due refreshes has missed the earlier one" {
+  var stage = Rehearsal(Settings { period: 10ms })
+  stage.run(1s, _ => work(2ms, 24ms))
+  expect stage.pacer.interval() == 3
+  (late_by, slept) = each((9ms, 0), (10ms, 1), (20ms, 1), (39ms, 1), (40ms, 2), (70ms, 3))
+  misses = stage.pacer.report.missed
+  stage.display_wakes_at = stage.pacer.next_refresh + late_by
+  stage.run(stage.display_wakes_at - stage.now + 1us, _ => work(2ms, 24ms))
+  expect stage.pacer.report.missed == misses + slept
+  expect stage.pacer.next_refresh == stage.display_wakes_at.round_down(10ms) + 30ms
+}
