@@ -327,6 +327,23 @@ pub fn Pacer.refresh(edit self, now: Duration) -> Refresh {
     result is :shown(_) and old @rate.spare_run + 1 == @settings.rate.spare_frames_to_recover
   }
 
+  // A frame that fits its rate ends a run of misses. Each one with time to spare adds to the run
+  // toward recovery, and any other ends it.
+  claim if result is :shown(shown) and @settings.is_in_range() {
+    before = old self
+    is_spare =
+      @report.missed == before.report.missed and before.has_time_to_spare(shown.frame.number)
+    recovers = is_spare and before.rate.spare_run + 1 == @settings.rate.spare_frames_to_recover
+    ends_run = @completes_run(before) or before.fits_rate(shown.frame.number)
+    @rate.miss_run == (if ends_run { 0 } else { @run_after(before) })
+      and @rate.spare_run == (if is_spare and not recovers { before.rate.spare_run + 1 } else { 0 })
+      and (if recovers {
+        @interval() == before.interval() - 1
+      } else {
+        @interval() >= before.interval()
+      })
+  }
+
   claim never allocates
 
   @now = max(@now, now)
@@ -347,7 +364,7 @@ pub fn Pacer.refresh(edit self, now: Duration) -> Refresh {
   if has_missed { @record_misses(slept_through) }
 
   // If this frame counted toward recovery, it could undo the drop before anyone had seen it.
-  effort = @effort(@slot(number).cost)
+  effort = @effort(number)
   @rate.record_frame(if has_missed and effort == :spare { :kept } else { effort })
   displayed = Displayed { frame: @frame(number), at }
   @report.record_frame(
@@ -406,7 +423,42 @@ spec fn Pacer.is_ready(self, number: Int, at: Duration) -> Bool {
   number <= @chain.drawn and max(slot.drawn_at, slot.show_at) <= at
 }
 
-fn Pacer.effort(self, cost: Cost) -> Effort {
+// A Duration stops growing at 36,000 years. These settings are too small for that to matter.
+spec fn Settings.is_in_range(self) -> Bool {
+  @period.micros() * @rate.max_interval * @buffers * 100 < forever.micros()
+}
+
+// Each stage takes at most `budget`, and both with the margin take at most that for each buffer
+// that isn't on the screen. The numbers are in microseconds.
+spec fn Settings.allows(self, simulation: Duration, drawing: Duration, budget: Int) -> Bool {
+  simulation.micros() <= budget
+    and drawing.micros() <= budget
+    and simulation.micros() + drawing.micros() + @margin.micros() <= budget * (@buffers - 1)
+}
+
+spec fn Pacer.fits_rate(self, number: Int) -> Bool {
+  cost = @slots[(number - 1) % @slots.size].cost
+  @settings.allows(cost.simulation, cost.drawing, @settings.period.micros() * @interval())
+}
+
+// The next faster rate, less the spare share, allows the frame's times and the predicted ones.
+spec fn Pacer.has_time_to_spare(self, number: Int) -> Bool {
+  cost = @slots[(number - 1) % @slots.size].cost
+  @interval() > 1
+    and @settings.allows(
+      max(cost.simulation, @simulation_times.safe()),
+      max(cost.drawing, @drawing_times.safe()),
+      @settings.period.micros() * (@interval() - 1) * (100 - @settings.spare_percent) / 100,
+    )
+}
+
+fn Pacer.effort(self, number: Size) -> Effort {
+  claim if @settings.is_in_range() {
+    (result == :strained) == not @fits_rate(number)
+      and (result == :spare) == @has_time_to_spare(number)
+  }
+
+  cost = @slot(number).cost
   if not @fits(cost, @frame_time()) { return :strained }
   if @rate.interval == 1 { return :kept }
 

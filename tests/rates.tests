@@ -117,3 +117,35 @@ test "one miss that's slept through starts the run toward recovery again" {
   while stage.pacer.interval() == 2 and stage.now < 3s { stage.run(10ms, _ => work(1ms, 1ms)) }
   expect stage.shown.size == shown + 20
 }
+
+// The interval that `load` ends at, after heavier work has forced the rate down to a quarter.
+fn interval_after_overload(settings: Settings, load: Work) -> Int {
+  var stage = Rehearsal(settings)
+  stage.run(1s, _ => work(2ms, 35ms))
+  expect stage.pacer.interval() == 4
+  stage.run(4s, _ => load)
+  stage.pacer.interval()
+}
+
+test "each step of recovery is judged by the rate that it leads to, and the configured share" {
+  (spare_percent, faster) = (each(0, 15, 50), each(1, 2, 3))
+  settings = Settings { ..every_10ms(each(Mode.all)), spare_percent }
+  limit = 100us * (100 - spare_percent) * faster
+  is_drawing = each(true, false)
+  for (time, interval) in [(limit, faster), (limit + 1us, faster + 1)] {
+    load = if is_drawing { work(1ms, time) } else { work(time, 1ms) }
+    expect interval_after_overload(settings, load) == interval
+  }
+}
+
+test "the run toward recovery begins when the heavy frames are forgotten, in either stage" {
+  heavy = each(work(14ms, 2ms), work(2ms, 14ms))
+  var stage = Rehearsal(every_10ms(each(Mode.all)))
+  stage.run(500ms, _ => heavy)
+  expect stage.pacer.interval() == 2
+  start = stage.now
+  while stage.pacer.interval() == 2 and stage.now < 2s { stage.run(10ms, _ => work(1ms, 1ms)) }
+
+  // The history of 8 forgives one heavy frame, so the seventh light one is the first of the 20.
+  expect stage.shown.count(shown => shown.frame.started_at >= start) == 6 + 20
+}
