@@ -1,6 +1,6 @@
 import framepace { Extent, Mode, Pacer, RateRules, Settings }
 import random
-import ./rehearsal { Rehearsal, work }
+import ./rehearsal { Gpu, Rehearsal, work }
 
 fn every_10ms(mode: Mode) -> Settings { Settings { period: 10ms, mode, history: 8 } }
 
@@ -102,6 +102,7 @@ test "the rules hold, and pictures keep coming, under any load" (seed: u32) {
   })
 
   stage.oversleep = 1ms * rng.below(4)
+  stage.gpu = each(Gpu.all)
   for _ in 0..4 {
     stage.pacer.resize(Extent { width: rng.between(1, 2), height: rng.between(1, 2) })
     stage.display_wakes_at = stage.now + 1ms * rng.below(80)

@@ -7,6 +7,12 @@ pub data Work { simulate: Duration, draw: Duration }
 
 pub fn work(simulate: Duration, draw: Duration) -> Work { Work { simulate, draw } }
 
+// How drawing takes its work. All three finish frames in order.
+// - `one_at_a_time` asks for a frame only when it's idle.
+// - `queueing` takes each frame at once, and begins it when those before it are done.
+// - `overlapping` begins each frame at once.
+pub type Gpu = one_at_a_time | queueing | overlapping
+
 data Job { frame: Frame, work: Work, ends: Duration }
 data Finished { frame: Frame, at: Duration }
 
@@ -16,6 +22,8 @@ pub type Rehearsal {
   pub oversleep: Duration = 0s,
   // The display thread makes no calls before this time.
   pub display_wakes_at: Duration = 0s,
+  pub gpu: Gpu = :one_at_a_time,
+  pub readonly most_drawings_out: Size = 0,
   pub readonly now: Duration = 0s,
   pub readonly shown: List<Displayed> = [],
   pub readonly missed_at: List<Duration> = [],
@@ -23,7 +31,7 @@ pub type Rehearsal {
   alarm: Duration? = none,
   simulating: Job? = none,
   simulated: Deque<Job> = Deque(),
-  drawing: Job? = none,
+  drawing: Deque<Job> = Deque(),
   drawn: List<Finished> = [],
   buffers_in_use: Set<Size> = Set(),
   allocated: Map<Size, Extent> = Map(),
@@ -40,14 +48,16 @@ pub fn Rehearsal.run(edit self, time: Duration, load: fn(Frame) -> Work) {
   while @now < end {
     @finish_jobs()
     @draw()
-    if @drawing?.ends == @now { continue }  // Work that takes no time beats a refresh that it ties.
+
+    // Work that takes no time beats a refresh that it ties.
+    if @drawing.first()?.ends == @now { continue }
     if @now >= @display_wakes_at { @refresh() }
     @simulate(load)
     expect @pacer.fences() == @fences
     var next = min(end, max(@pacer.next_refresh, @display_wakes_at))
     if @alarm is some(alarm) { next = min(next, alarm + @oversleep) }
     if @simulating is some(job) { next = min(next, job.ends) }
-    if @drawing is some(job) { next = min(next, job.ends) }
+    if @drawing.first() is some(job) { next = min(next, job.ends) }
     @now = next
   }
 
@@ -77,11 +87,11 @@ fn Rehearsal.finish_jobs(edit self) {
     @simulating = none
   }
 
-  if @drawing is some(job) and job.ends <= @now {
+  while @drawing.first() is some(job) and job.ends <= @now {
     @pacer.signal_drawn(job.frame.number, @now)
     @fences.drawn += 1
     @drawn.push(Finished { frame: job.frame, at: @now })
-    @drawing = none
+    _ = @drawing.pop_front()
   }
 }
 
@@ -109,10 +119,15 @@ fn Rehearsal.simulate(edit self, load: fn(Frame) -> Work) {
 }
 
 fn Rehearsal.draw(edit self) {
-  if @drawing is not none { return }
-  next = @simulated.pop_front()
-  expect @pacer.begin_drawing() == next?.frame
-  if next is some(job) { @drawing = Job { ..job, ends: @now + job.work.draw } }
+  while @gpu != :one_at_a_time or @drawing.is_empty() {
+    next = @simulated.pop_front()
+    expect @pacer.begin_drawing() == next?.frame
+    job = next else return
+    free_at = @drawing.last()?.ends else @now
+    begins = if @gpu == :overlapping { @now } else { free_at }
+    @drawing.push_back(Job { ..job, ends: max(begins + job.work.draw, free_at) })
+    @most_drawings_out = max(@most_drawings_out, @drawing.size)
+  }
 }
 
 fn Rehearsal.refresh(edit self) {
