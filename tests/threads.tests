@@ -1,8 +1,9 @@
 import cores
-import framepace { Displayed, Extent, Frame, Mode, Settings }
+import framepace { Displayed, Extent, Frame, Mode, RateRules, Settings }
 import sim
 import tasks
 import framepace/threads { AlreadyRunning, Stage }
+import ./rehearsal { Rehearsal, Work, work }
 
 // It's unique, so these tests wouldn't compile if the chain ever copied a buffer.
 unique type Picture { extent: Extent, simulated: Int = 0, drawn: Int = 0 }
@@ -87,6 +88,63 @@ test "threads start just in time, slow down for heavy work and then recover" {
       Wall.close()
     })
   }
+}
+
+// Runs the three threads for `time`, and returns the frames that reached the screen.
+fn shown_by_threads(settings: Settings, time: Duration, load: fn(Frame) -> Work) -> List<Frame> {
+  sim.set_max_delay(0ms)
+  with Wall = threads.new<Picture>(settings) {
+    seen = cores.map([0, 1, 2, 3], core => {
+      var frames = List<Frame>()
+      if Stage.all.get(core) is some(stage) {
+        run(stage, frame => match stage {
+          :simulation => pause(load(frame).simulate)
+          :drawing => pause(load(frame).draw)
+          :display => frames.push(frame)
+        })
+      } else {
+        pause(time)
+        Wall.close()
+      }
+
+      frames
+    })
+
+    seen[Int(Stage.display)]
+  }
+}
+
+test "a slow drawing brings the next start forward as soon as it finishes" {
+  frames = shown_by_threads(
+    Settings { period: 20ms, mode: :newest_only, history: 4 },
+    310ms,
+    frame => work(1ms, if frame.number == 10 { 12ms } else { 2ms }),
+  )
+
+  // Frame 10 starts at 216 ms and misses its refresh. Frame 11 had been planned for 236 ms.
+  expect frames.first_where(frame => frame.number == 11)?.started_at == 216ms + 13ms
+}
+
+fn uneven_load(frame: Frame) -> Work {
+  heavy = if 20 <= frame.number < 40 { 1s } else { 0s }
+  work(1ms * (frame.number * 137 % 499), heavy + 1ms * (frame.number * 389 % 907))
+}
+
+// A rehearsal asks the pacer again after every event, so this fails if a thread isn't woken. The
+// period is long so that no event falls in the end of a wait, which can't be cut short.
+test "threads start and show each frame just when a rehearsal does" {
+  settings = Settings {
+    period: 1s,
+    mode: each(Mode.all),
+    buffers: each(2, 3, 5),
+    history: 3,
+    rate: RateRules { misses_to_drop: each(1, 3), spare_frames_to_recover: 2 },
+  }
+
+  var stage = Rehearsal(settings)
+  stage.run(300500ms, uneven_load)
+  expect stage.shown.size > 40 and not stage.missed_at.is_empty()
+  expect shown_by_threads(settings, 300500ms, uneven_load) == stage.shown.map(shown => shown.frame)
 }
 
 test "a failure in one stage reaches its caller, and ends the other two" {
