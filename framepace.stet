@@ -74,6 +74,9 @@ pub fn Displayed.delay(self) -> Duration { @at - @frame.started_at }
 // - `shown`: this frame replaces the old picture, whose buffer is released.
 pub type Refresh = not_due | blank | missed | shown(Displayed)
 
+// A Duration stops growing here, after 36,000 years, so some claims only hold before it.
+const end_of_time = 1us * (1 << 60)
+
 // How long a frame spends in each stage.
 data Cost { simulation: Duration = 0s, drawing: Duration = 0s }
 
@@ -123,6 +126,11 @@ pub type Pacer {
   }
 
   claim every pub method except [refresh, take_report] { @report == old @report }
+  claim every pub method except [resize] { @extent == old @extent }
+  // A frame stays as it was started, and keeps the times of its fences, until it's released.
+  claim every pub method {
+    every number in max(@chain.shown, 1)..old @chain.started + 1 { @keeps_frame(old self, number) }
+  }
 
 pub fn Pacer.new(settings: Settings) -> Pacer {
   claim result.settings == settings and result.next_refresh == settings.period
@@ -161,7 +169,11 @@ pub fn Pacer.interval(self) -> Count { @rate.interval }
 
 // Sets the size of the frames that start from now on. Those in flight are shown at their old size,
 // so nothing stalls, and each buffer is replaced when it next comes free.
-pub fn Pacer.resize(edit self, extent: Extent) { @extent = extent }
+pub fn Pacer.resize(edit self, extent: Extent) {
+  claim identical(self, Pacer { ..old self, extent })
+
+  @extent = extent
+}
 
 // Returns the report and begins a new one, for a caller that logs each second or each take.
 pub fn Pacer.take_report(edit self) -> Report {
@@ -182,6 +194,32 @@ pub fn Pacer.try_start(edit self, now: Duration) -> Start {
     == (@fences().simulated < old @chain.started
       or @fences().released < old @chain.started + 1 - @settings.buffers)
 
+  // A frame has the latest size, and asks for a new buffer just when the old one won't do.
+  claim if result is :go(frame) {
+    frame == @frame(frame.number)
+      and frame.extent == @extent
+      and frame.needs_allocation
+        == (frame.number <= @settings.buffers or (old @slots)[frame.buffer].extent != @extent)
+  }
+
+  // It's meant for a refresh that's still to come, and that no earlier frame is meant for.
+  claim if result is :go(frame) {
+    frame.started_at == @now <= frame.show_at
+      and @last_show_at == frame.show_at
+      and (frame.show_at > old @last_show_at or frame.show_at == end_of_time)
+  }
+
+  // It starts no sooner than the predictions and the margin ask, unless its caller has waited as
+  // it was told to. That caller always gets its frame.
+  claim if result is :go(frame) and not (old self).has_reached_plan(@now) {
+    frame.show_at - @now <= @simulation_times.safe() + @drawing_times.safe() + @settings.margin
+  }
+
+  claim if result is :wait_until(time) {
+    time > @now and @planned_start == time and not (old self).has_reached_plan(@now)
+  }
+
+  claim @now == max(old @now, now)
   claim never allocates
 
   @now = max(@now, now)
@@ -212,6 +250,8 @@ pub fn Pacer.try_start(edit self, now: Duration) -> Start {
 pub fn Pacer.signal_simulated(edit self, frame: Int, now: Duration) fails WrongFrame {
   claim succeeds == (old @chain.simulated < frame == old @chain.started)
   claim @fences().simulated == if succeeds { frame } else { (old self).fences().simulated }
+  claim if fails { identical(self, old self) }
+  claim if succeeds { @now == max(old @now, now) == @slot_of(frame).simulated_at }
   claim never allocates
 
   @chain.signal_simulated(frame)
@@ -231,6 +271,7 @@ pub fn Pacer.begin_drawing(edit self) -> Frame? {
 
   claim if result is some(frame) {
     frame.number == old @chain.handed_to_draw + 1 == @chain.handed_to_draw
+      and frame == @frame(frame.number)
   }
 
   claim never allocates
@@ -243,6 +284,8 @@ pub fn Pacer.begin_drawing(edit self) -> Frame? {
 pub fn Pacer.signal_drawn(edit self, frame: Int, now: Duration) fails WrongFrame {
   claim succeeds == (old @chain.drawn + 1 == frame <= old @chain.handed_to_draw)
   claim @fences().drawn == if succeeds { frame } else { (old self).fences().drawn }
+  claim if fails { identical(self, old self) }
+  claim if succeeds { @now == max(old @now, now) == @slot_of(frame).drawn_at }
   claim never allocates
 
   @chain.signal_drawn(frame)
@@ -263,6 +306,7 @@ pub fn Pacer.refresh(edit self, now: Duration) -> Refresh {
       and @displayed() == shown.frame.number
       and shown.frame.show_at <= shown.at
       and @has_to_itself(shown.frame)
+      and shown.frame == @frame(shown.frame.number)
   } else {
     @displayed() == (old self).displayed()
   }
@@ -285,7 +329,7 @@ pub fn Pacer.refresh(edit self, now: Duration) -> Refresh {
     }
 
   claim if (old self).displayed() == 0 { @report.missed == old @report.missed }
-  claim if (old self).displayed() > 0 and result != :not_due and @next_refresh < forever {
+  claim if (old self).displayed() > 0 and result != :not_due and @next_refresh < end_of_time {
     (old self).has_due_before(
       @latest_refresh(),
       count: @report.missed - old @report.missed - Int(result == :missed),
@@ -344,6 +388,7 @@ pub fn Pacer.refresh(edit self, now: Duration) -> Refresh {
       })
   }
 
+  claim @now == max(old @now, now)
   claim never allocates
 
   @now = max(@now, now)
@@ -380,6 +425,23 @@ pub fn Pacer.refresh(edit self, now: Duration) -> Refresh {
 fn Pacer.record_misses(edit self, count: Count) {
   @rate.record_misses(count)
   @report.record_misses(count)
+}
+
+spec fn Pacer.slot_of(self, number: Int) -> Slot { @slots[(number - 1) % @slots.size] }
+
+spec fn Pacer.keeps_frame(self, before: Pacer, number: Int) -> Bool {
+  (slot, was) = (@slot_of(number), before.slot_of(number))
+  if number <= before.chain.drawn { return identical(slot, was) }
+  slot.extent == was.extent
+    and slot.needs_allocation == was.needs_allocation
+    and slot.started_at == was.started_at
+    and slot.show_at == was.show_at
+    and (number > before.chain.simulated
+      or slot.simulated_at == was.simulated_at and slot.cost.simulation == was.cost.simulation)
+}
+
+spec fn Pacer.has_reached_plan(self, now: Duration) -> Bool {
+  @planned_start is some(planned) and planned <= now
 }
 
 spec fn Pacer.latest_refresh(self) -> Duration { @now.round_down(@settings.period) }
@@ -419,13 +481,13 @@ spec fn Pacer.is_right_to_show(self, number: Int, previous: Int, at: Duration) -
 
 // The frame was finished by this refresh, and isn't meant for a later one.
 spec fn Pacer.is_ready(self, number: Int, at: Duration) -> Bool {
-  slot = @slots[(number - 1) % @slots.size]
+  slot = @slot_of(number)
   number <= @chain.drawn and max(slot.drawn_at, slot.show_at) <= at
 }
 
-// A Duration stops growing at 36,000 years. These settings are too small for that to matter.
+// The period is too short for a frame's budget to reach the end of time.
 spec fn Settings.is_in_range(self) -> Bool {
-  @period.micros() * @rate.max_interval * @buffers * 100 < forever.micros()
+  @period.micros() * @rate.max_interval * @buffers * 100 < end_of_time.micros()
 }
 
 // Each stage takes at most `budget`, and both with the margin take at most that for each buffer
@@ -437,13 +499,13 @@ spec fn Settings.allows(self, simulation: Duration, drawing: Duration, budget: I
 }
 
 spec fn Pacer.fits_rate(self, number: Int) -> Bool {
-  cost = @slots[(number - 1) % @slots.size].cost
+  cost = @slot_of(number).cost
   @settings.allows(cost.simulation, cost.drawing, @settings.period.micros() * @interval())
 }
 
 // The next faster rate, less the spare share, allows the frame's times and the predicted ones.
 spec fn Pacer.has_time_to_spare(self, number: Int) -> Bool {
-  cost = @slots[(number - 1) % @slots.size].cost
+  cost = @slot_of(number).cost
   @interval() > 1
     and @settings.allows(
       max(cost.simulation, @simulation_times.safe()),

@@ -20,9 +20,12 @@ pub type History {
   latest: Duration,
   extremes: Extremes,
 } where next < ring.size
+  claim @latest >= 0s and (@is_full or @extremes.slowest >= 0s)
 
 // `guess` is the prediction until there's a sample.
 pub fn History.new(length: HistoryLength, guess: Duration) -> History {
+  require guess >= 0s
+
   History { ring: List.filled(length, 0s), latest: guess, extremes: Extremes.of(guess) }
 }
 
