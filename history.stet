@@ -13,6 +13,19 @@ fn Extremes.add(edit self, time: Duration) {
   @slowest = max(@slowest, time)
 }
 
+spec fn Extremes.describe(self, samples: [Duration]) -> Bool {
+  samples.has(@fastest)
+    and samples.has(@slowest)
+    and (every sample in samples { @fastest <= sample <= @slowest })
+    and is_second_slowest(@second_slowest, samples)
+}
+
+// A lone sample has no second, which counts as 0s.
+spec fn is_second_slowest(time: Duration, samples: [Duration]) -> Bool {
+  if samples.size == 1 { return time == 0s }
+  samples.count(sample => sample > time) <= 1 and samples.count(sample => sample >= time) >= 2
+}
+
 pub type History {
   ring: List<Duration>,
   next: Size = 0,
@@ -20,17 +33,36 @@ pub type History {
   latest: Duration,
   extremes: Extremes,
 } where next < ring.size
-  claim @latest >= 0s and (@is_full or @extremes.slowest >= 0s)
+  claim @latest >= 0s and every sample in @ring { sample >= 0s }
+  // The extremes are never stale.
+  claim if @samples().is_empty() {
+    @extremes.fastest == @extremes.slowest == @latest
+  } else {
+    @extremes.describe(@samples()) and @latest <= @extremes.slowest
+  }
+
+// The times that are remembered, in the ring's order.
+spec fn History.samples(self) -> [Duration] {
+  if @is_full { @ring } else { @ring[..@next] }
+}
+
+// The same, with the oldest first.
+spec fn History.recent(self) -> [Duration] {
+  if @is_full { @ring[@next..] + @ring[..@next] } else { @ring[..@next] }
+}
 
 // `guess` is the prediction until there's a sample.
 pub fn History.new(length: HistoryLength, guess: Duration) -> History {
   require guess >= 0s
+  claim result.recent().is_empty() and result.ring.size == length and result.latest == guess
 
   History { ring: List.filled(length, 0s), latest: guess, extremes: Extremes.of(guess) }
 }
 
 pub fn History.record(edit self, time: Duration) {
   require time >= 0s
+  claim @latest == time and @ring.size == old @ring.size
+  claim @recent() == (old self).recent()[Int(old @is_full)..] + [time]
 
   expired = replace(edit @ring[@next], time)
   if @next == 0 and not @is_full {
@@ -39,7 +71,12 @@ pub fn History.record(edit self, time: Duration) {
     @extremes.add(time)
   } else if expired != time {
     var extremes = Extremes.of(@ring[0])
-    for sample in @ring[1..] { extremes.add(sample) }
+    for at, sample in @ring[1..] {
+      invariant extremes.describe(@ring[..at + 1])
+
+      extremes.add(sample)
+    }
+
     @extremes = extremes
   }
 
@@ -49,7 +86,15 @@ pub fn History.record(edit self, time: Duration) {
 }
 
 // The least time that it's reasonable to hope for.
-pub fn History.fastest(self) -> Duration { @extremes.fastest }
+pub fn History.fastest(self) -> Duration {
+  claim if @samples().is_empty() {
+    result == @latest
+  } else {
+    @samples().has(result) and every sample in @samples() { result <= sample }
+  }
+
+  @extremes.fastest
+}
 
 // The time to allow for.
 //
@@ -57,5 +102,9 @@ pub fn History.fastest(self) -> Duration { @extremes.fastest }
 // long as it's remembered. The latest sample always counts, since it may be the start of heavier
 // work.
 pub fn History.safe(self) -> Duration {
+  claim result >= @latest
+  claim @samples().count(sample => sample > result) <= Int(@is_full)
+  claim result == @latest or @samples().count(sample => sample >= result) > Int(@is_full)
+
   if @is_full { max(@extremes.second_slowest, @latest) } else { @extremes.slowest }
 }
