@@ -7,6 +7,9 @@
 
 pub module
 
+// A panic under the lock in `threads` would end the whole program.
+must only panic explicitly
+
 import ./chain { Chain }
 import ./history { History }
 import ./rate { Effort, Rate }
@@ -114,6 +117,10 @@ pub type Pacer {
 }
   claim @slots.size == @chain.buffers == @settings.buffers and @rate.rules == @settings.rate
   claim @now >= 0s and @next_refresh > 0s
+  // Nothing is recorded in the future, so no stage takes less than no time.
+  claim max(@simulating_since, @last_drawn_at) <= @now
+  claim every slot in @slots { slot.simulated_at <= @now }
+  claim @report.shown + @report.discarded <= @chain.shown
   // Each fence, the screen and the rate are changed by one method alone.
   claim every pub method except [signal_simulated] {
     @fences().simulated == (old self).fences().simulated
@@ -515,6 +522,7 @@ spec fn Pacer.has_time_to_spare(self, number: Int) -> Bool {
 }
 
 fn Pacer.effort(self, number: Size) -> Effort {
+  proved require number >= 1
   claim if @settings.is_in_range() {
     (result == :strained) == not @fits_rate(number)
       and (result == :spare) == @has_time_to_spare(number)
@@ -590,6 +598,8 @@ fn Pacer.drawing_free_at(self, now: Duration) -> Duration {
 
 // When the oldest unfinished drawing could have begun.
 fn Pacer.drawing_since(self, number: Size) -> Duration {
+  proved require number >= 1
+
   max(@slot(number).simulated_at, @last_drawn_at)
 }
 
@@ -600,9 +610,15 @@ fn Pacer.due_refresh_from(self, time: Duration) -> Duration {
 
 fn Pacer.frame_time(self) -> Duration { @settings.period * @rate.interval }
 
-fn Pacer.slot(self, number: Size) -> read Slot { @slots[@chain.buffer_of(number)] }
+fn Pacer.slot(self, number: Size) -> read Slot {
+  proved require number >= 1
+
+  @slots[@chain.buffer_of(number)]
+}
 
 fn Pacer.frame(self, number: Size) -> Frame {
+  proved require number >= 1
+
   slot = @slot(number)
   Frame {
     number,

@@ -14,6 +14,7 @@ pub type Report {
   pub readonly worst_delay: Duration = 0s,
   total_delay: Duration = 0s,
 }
+  claim @late <= @shown
 
 Report is Equal
 
@@ -31,9 +32,13 @@ pub fn Report.mean_delay(self) -> Duration {
   if @shown == 0 { 0s } else { @total_delay / @shown }
 }
 
-internal fn Report.record_misses(edit self, count: Int) { @missed += count }
+internal fn Report.record_misses(edit self, count: Int) {
+  @missed = @missed.checked_add(count) else panic("fewer than 2^63 refreshes are missed")
+}
 
 internal fn Report.record_frame(edit self, delay: Duration, is_late: Bool, discarded: Size) {
+  proved require @discarded + discarded <= 1 << 56
+
   @shown += 1
   @late += Int(is_late)
   @discarded += discarded
