@@ -1,0 +1,133 @@
+// Compares every answer of `try_start` with a slow model, which remembers every frame and tries the
+// refreshes one at a time. It takes the screen and the rate from the pacer, since those are proved.
+
+import framepace { Extent, Frame, Mode, Pacer, RateRules, Settings, Start }
+import random
+
+type Model {
+  pacer: Pacer,
+  settings: Settings,
+  now: Duration = 0s,
+  told_to_wait_until: Duration? = none,
+  simulating_since: Duration = 0s,
+  // These have an item for each frame that has got so far.
+  frames: List<Frame> = [],
+  simulated_at: List<Duration> = [],
+  drawn_at: List<Duration> = [],
+  simulation_times: List<Duration> = [],
+  drawing_times: List<Duration> = [],
+}
+
+fn Model.hoped_for(self, times: [Duration]) -> Duration {
+  times.last_items(@settings.history).min() else @settings.period
+}
+
+fn Model.allowed_for(self, times: [Duration]) -> Duration {
+  latest = times.last() else return @settings.period
+  var recent = times.last_items(@settings.history).sorted()
+  if recent.size == @settings.history { _ = recent.pop() }
+  max(latest, recent.last() else latest)
+}
+
+// A drawing can begin when its frame is simulated and the one before it is drawn.
+fn Model.current_drawing_began(self) -> Duration {
+  max(@simulated_at[@drawn_at.size], @drawn_at.last() else 0s)
+}
+
+// When a frame that starts at `start` is drawn, if all the work goes as fast as it ever has lately.
+fn Model.soonest_finish(self, start: Duration) -> Duration {
+  drawing = @hoped_for(@drawing_times)
+  var free_at = start
+  for ahead in 0..@simulated_at.size - @drawn_at.size {
+    free_at = max(start, drawing + if ahead == 0 { @current_drawing_began() } else { free_at })
+  }
+
+  max(start + @hoped_for(@simulation_times), free_at) + drawing
+}
+
+// The first due refresh that the frame could meet, and that no earlier frame needs.
+fn Model.aim(self, start: Duration) -> Duration {
+  spacing = @settings.period * @pacer.interval()
+  var refresh = @pacer.next_refresh
+  var queue = if @settings.mode == :queued { @frames.size - @pacer.displayed() } else { 0 }
+  loop {
+    is_needed = queue > 0
+      or @frames.any(
+        frame => frame.show_at >= @pacer.next_refresh and frame.show_at > refresh - spacing
+      )
+    if not is_needed and refresh >= max(@now, @soonest_finish(start)) { return refresh }
+    refresh += spacing
+    queue -= 1
+  }
+}
+
+fn Model.try_start(edit self) -> Start {
+  in_use = @frames.size - max(@pacer.displayed() - 1, 0)
+  if @simulated_at.size < @frames.size or in_use == @settings.buffers { return :wait_for_fence }
+
+  has_waited = @told_to_wait_until is some(time) and time <= @now
+  start = if has_waited { @told_to_wait_until else @now } else { @now }
+  show_at = @aim(start)
+  latest =
+    show_at - @settings.margin - @allowed_for(@drawing_times) - @allowed_for(@simulation_times)
+  if not has_waited and @now < latest {
+    @told_to_wait_until = latest
+    return :wait_until(latest)
+  }
+
+  @told_to_wait_until = none
+  @simulating_since = start
+  frame = Frame {
+    number: @frames.size + 1,
+    buffer: @frames.size % @settings.buffers,
+    extent: @settings.extent,
+    needs_allocation: @frames.size < @settings.buffers,
+    started_at: @now,
+    show_at,
+  }
+
+  @frames.push(frame)
+  :go(frame)
+}
+
+type Step = wait | start | finish_simulation | begin_drawing | finish_drawing | refresh
+
+test "every start is planned as the slow model plans it" (seed: u32) {
+  var rng = random.new(seed)
+  settings = Settings {
+    extent: Extent { width: 4, height: 3 },
+    period: 10ms,
+    buffers: each(2, 3, 8),
+    mode: each(Mode.all),
+    margin: 1ms * rng.below(each(3, 60)),
+    history: rng.between(1, 6),
+    rate: RateRules { misses_to_drop: rng.between(1, 3), spare_frames_to_recover: 2 },
+  }
+
+  var model = Model { pacer: Pacer(settings), settings }, handed_over = 0
+  longest_wait = rng.between(2, 15)
+  for _ in 0..1000 {
+    now = model.now
+    match Step.all[rng.below(Step.all.size)] {
+      :wait => model.now += 1ms * rng.between(1, longest_wait)
+      :start => {
+        expected = model.try_start()
+        expect model.pacer.try_start(now) == expected
+      }
+      :finish_simulation => if model.simulated_at.size < model.frames.size {
+        model.simulation_times.push(now - model.simulating_since)
+        model.simulated_at.push(now)
+        model.pacer.signal_simulated(model.simulated_at.size, now)
+      }
+      :begin_drawing => if model.pacer.begin_drawing() is not none { handed_over += 1 }
+      :finish_drawing => if model.drawn_at.size < handed_over {
+        model.drawing_times.push(now - model.current_drawing_began())
+        model.drawn_at.push(now)
+        model.pacer.signal_drawn(model.drawn_at.size, now)
+      }
+      :refresh => _ = model.pacer.refresh(now)
+    }
+  }
+
+  expect model.pacer.displayed() >= 3
+}
