@@ -62,3 +62,11 @@ test "at a reduced rate, waking between two due refreshes has missed the earlier
   expect stage.pacer.report.missed == misses + slept
   expect stage.pacer.next_refresh == stage.display_wakes_at.round_down(10ms) + 30ms
 }
+
+test "the report's text gives each total its own name" {
+  var stage = after_one_hitch(:newest_only)
+  stage.display_wakes_at = 250ms
+  stage.run(200ms, _ => work(2ms, 3ms))
+  expect "{stage.pacer.report}"
+    == "27 shown, 5 missed, 1 late, 2 discarded, delay 7.703ms on average and 36ms at worst"
+}

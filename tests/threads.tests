@@ -1,5 +1,5 @@
 import cores
-import framepace { Displayed, Extent, Frame, Mode, RateRules, Settings }
+import framepace { Displayed, Extent, Fences, Frame, Mode, RateRules, Settings }
 import sim
 import tasks
 import framepace/threads { AlreadyRunning, Stage }
@@ -35,6 +35,7 @@ fn run<E>(stage: Stage, then: fn(Frame) fails E) {
       threads.display(Wall, (shown, picture) => {
         expect picture.drawn == shown.frame.number > last and picture.extent == shown.frame.extent
         expect shown.frame.show_at <= shown.at <= Wall.now()
+        expect Wall.fences().released == shown.frame.number - 1
         last = shown.frame.number
         then(shown.frame)
       })
@@ -173,6 +174,33 @@ test "a deadline on one stage ends all three" {
     })
 
     expect Wall.now() < 120ms and Wall.report().shown >= 3
+  }
+}
+
+test "closing wakes every stage at once, however long it meant to wait" {
+  sim.set_max_delay(0ms)
+  with Wall = threads.new<Picture>(Settings { period: 1h }) {
+    cores.each(4, core => if Stage.all.get(core) is some(stage) {
+      run(stage, _ => {})
+    } else {
+      pause(150m)
+      Wall.close()
+    })
+
+    expect Wall.now() == 150m and Wall.report().shown == 1
+  }
+}
+
+test "closing lets the current drawing finish, and leaves the frames behind it alone" {
+  sim.set_max_delay(0ms)
+  with Wall = threads.new<Picture>(Settings { period: 10ms, margin: 1s }) {
+    cores.each(3, core => run(Stage.all[core], _ => if Stage.all[core] == :drawing {
+      pause(50ms)
+      Wall.close()
+    }))
+
+    expect Wall.fences() == Fences { simulated: 3, drawn: 1, released: 0 }
+    expect Wall.report().shown == 0
   }
 }
 
