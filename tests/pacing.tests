@@ -111,3 +111,38 @@ test "the rules hold, and pictures keep coming, under any load" (seed: u32) {
     expect not stage.shown_since(start).is_empty()
   }
 }
+
+// Whatever went wrong before, it mustn't leave the picture stale or stuttering for good.
+test "after any trouble, light work gets back the full rate and its own delay" (seed: u32) {
+  var rng = random.new(seed)
+  margin = 500us * rng.below(5)
+  var stage = Rehearsal(Settings {
+    period: 10ms,
+    buffers: rng.between(2, 8),
+    mode: each(Mode.all),
+    margin,
+    history: rng.between(1, 10),
+    rate: RateRules {
+      misses_to_drop: rng.between(1, 4),
+      spare_frames_to_recover: rng.between(1, 6),
+      max_interval: rng.between(1, 4),
+    },
+  })
+
+  stage.gpu = each(Gpu.all)
+  for _ in 0..3 {
+    stage.oversleep = 1ms * rng.below(4)
+    stage.display_wakes_at = stage.now + 1ms * rng.below(80)
+    limit = rng.between(1, 60)
+    stage.run(200ms, _ => work(1ms * rng.below(limit), 1ms * rng.below(limit)))
+  }
+
+  // With only two buffers, both stages and the margin have to fit in 85% of a period.
+  most = if stage.pacer.settings.buffers == 2 { 32 } else { 74 }
+  load = work(100us * rng.between(0, most), 100us * rng.between(0, most))
+  stage.oversleep = 0s
+  stage.run(3s, _ => load)
+  expect stage.pacer.interval() == 1 and stage.missed_at.all(at => at < 3s)
+  expect stage.shown_since(3s).map(shown => shown.delay())
+    == List.filled(60, load.simulate + load.draw + margin)
+}
