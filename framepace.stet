@@ -90,6 +90,8 @@ type Slot {
   started_at: Duration = 0s,
   show_at: Duration = 0s,
   simulated_at: Duration = 0s,
+  // It was handed to drawing before the frame ahead of it had been drawn.
+  may_overlap: Bool = false,
   drawn_at: Duration = 0s,
   cost: Cost = Cost {},
 }
@@ -114,6 +116,8 @@ pub type Pacer {
   simulating_since: Duration = 0s,
   last_drawn_at: Duration = 0s,
   last_show_at: Duration = 0s,
+  // The times of the last two drawings that had nothing ahead of them.
+  lone_drawing_times: (Duration, Duration) = (0s, 0s),
 }
   claim @slots.size == @chain.buffers == @settings.buffers and @rate.rules == @settings.rate
   claim @now >= 0s and @next_refresh > 0s
@@ -284,6 +288,7 @@ pub fn Pacer.begin_drawing(edit self) -> Frame? {
   claim never allocates
 
   number = try @chain.begin_drawing()
+  @slots[@chain.buffer_of(number)].may_overlap = number > @chain.drawn + 1
   @frame(number)
 }
 
@@ -297,10 +302,11 @@ pub fn Pacer.signal_drawn(edit self, frame: Int, now: Duration) fails WrongFrame
 
   @chain.signal_drawn(frame)
   @now = max(@now, now)
-  took = @now - @drawing_since(frame)
+  took = @drawing_time(frame)
   edit slot = @slots[@chain.buffer_of(frame)]
   slot.drawn_at = @now
   slot.cost.drawing = took
+  if not slot.may_overlap { @lone_drawing_times = (@lone_drawing_times.1, took) }
   @drawing_times.record(took)
   @last_drawn_at = @now
 }
@@ -594,6 +600,22 @@ fn Pacer.drawing_free_at(self, now: Duration) -> Duration {
   if waiting == 0 { return now }
   fastest = @drawing_times.fastest()
   max(now, @drawing_since(@chain.drawn + 1) + fastest) + fastest * (waiting - 1)
+}
+
+// How long the drawing that has just finished counts as having taken.
+//
+// A GPU may have run it alongside the one before, and then it took longer than the gap between
+// them. If that gap were believed, frames would be aimed at refreshes that they can't meet, and
+// would go on overlapping for being late. So it counts as no quicker than drawing alone, if it was
+// out for that long. Two lone times are kept, so that one hitch isn't charged to those behind it.
+fn Pacer.drawing_time(self, number: Size) -> Duration {
+  proved require number >= 1
+
+  slot = @slot(number)
+  gap = @now - @drawing_since(number)
+  if not slot.may_overlap { return gap }
+  alone = min(@lone_drawing_times.0, @lone_drawing_times.1)
+  max(gap, min(alone, @now - slot.simulated_at))
 }
 
 // When the oldest unfinished drawing could have begun.

@@ -48,18 +48,38 @@ test "a drawing isn't charged for its wait behind the others" {
   expect stage.missed_at.all(at => at < 290ms)
 }
 
-test "handing frames to a queue early doesn't change what's shown, or when" (seed: u32) {
+test "around one hitch, handing frames to a queue early changes nothing" (seed: u32) {
   settings = Settings { ..full_rate(each(Mode.all)), rate: RateRules { max_interval: each(1, 4) } }
   var rng = random.new(seed)
-  loads = List.filled_by(50, _ => work(1ms * rng.below(8), 1ms * rng.below(30)))
+  (usual, hitch) = (1ms * rng.between(1, 9), 1ms * rng.between(40, 90))
+  loads = List.filled_by(100, at => work(1ms * rng.below(8), if at == 13 { hitch } else { usual }))
   var plain = rehearse(settings, :one_at_a_time), early = rehearse(settings, :queueing)
   plain.run(1s, frame => loads[frame.number % loads.size])
   early.run(1s, frame => loads[frame.number % loads.size])
-  expect early.most_drawings_out > 1
+  if settings.mode == :newest_only { expect early.most_drawings_out > 1 }
   expect early.shown == plain.shown and early.missed_at == plain.missed_at
 }
 
 test "a backlog of overlapping drawings drains" {
   stage = after_long_hitch(each(Mode.all), :overlapping)
   expect stage.shown_since(450ms).map(shown => shown.delay()) == List.filled(15, 6ms)
+}
+
+// Frames that overlapped used to look quick, so the next ones were aimed too soon and overlapped in
+// turn. Every other refresh was then missed for good.
+test "one hitch doesn't leave overlapping drawings stuttering" {
+  (simulate, hitch) = (each(2ms, 3ms, 5ms), each(12ms, 15ms, 25ms))
+  var stage = rehearse(Settings { period: 10ms }, :overlapping)
+  stage.run(3s, frame => work(simulate, if frame.number == 100 { hitch } else { 9ms }))
+  expect stage.missed_at.all(at => 1s < at < 1100ms)
+  expect stage.shown_since(2s).map(shown => shown.delay()) == List.filled(100, simulate + 10ms)
+}
+
+test "overlapping doesn't hide that drawing is too slow for the rate" {
+  var stage = rehearse(Settings { period: 10ms, history: each(3, 60) }, :overlapping)
+  stage.run(1s, _ => work(2ms, 3ms))
+  stage.run(5s, _ => work(2750us, 11200us))
+
+  // Overlapping keeps most refreshes filled, so the run of misses can take a while to complete.
+  expect stage.pacer.interval() == 2 and stage.missed_at.size <= 4
 }

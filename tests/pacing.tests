@@ -112,6 +112,17 @@ test "the rules hold, and pictures keep coming, under any load" (seed: u32) {
   }
 }
 
+fn cause_trouble(edit stage: Rehearsal, edit rng: random.Rng) {
+  for _ in 0..3 {
+    stage.oversleep = 1ms * rng.below(4)
+    stage.display_wakes_at = stage.now + 1ms * rng.below(80)
+    limit = rng.between(1, 60)
+    stage.run(200ms, _ => work(1ms * rng.below(limit), 1ms * rng.below(limit)))
+  }
+
+  stage.oversleep = 0s
+}
+
 // Whatever went wrong before, it mustn't leave the picture stale or stuttering for good.
 test "after any trouble, light work gets back the full rate and its own delay" (seed: u32) {
   var rng = random.new(seed)
@@ -130,19 +141,36 @@ test "after any trouble, light work gets back the full rate and its own delay" (
   })
 
   stage.gpu = each(Gpu.all)
-  for _ in 0..3 {
-    stage.oversleep = 1ms * rng.below(4)
-    stage.display_wakes_at = stage.now + 1ms * rng.below(80)
-    limit = rng.between(1, 60)
-    stage.run(200ms, _ => work(1ms * rng.below(limit), 1ms * rng.below(limit)))
-  }
+  cause_trouble(edit stage, edit rng)
 
   // With only two buffers, both stages and the margin have to fit in 85% of a period.
   most = if stage.pacer.settings.buffers == 2 { 32 } else { 74 }
   load = work(100us * rng.between(0, most), 100us * rng.between(0, most))
-  stage.oversleep = 0s
   stage.run(3s, _ => load)
   expect stage.pacer.interval() == 1 and stage.missed_at.all(at => at < 3s)
   expect stage.shown_since(3s).map(shown => shown.delay())
     == List.filled(60, load.simulate + load.draw + margin)
+}
+
+test "after any trouble, steady work that only just fits stops missing refreshes" (seed: u32) {
+  var rng = random.new(seed)
+  (margin, max_interval) = (500us * rng.below(30), rng.between(1, 3))
+  load = work(100us * rng.below(100 * max_interval), 100us * rng.below(100 * max_interval))
+  total = load.simulate + load.draw + margin
+  slowest = 10ms * max_interval
+  var stage = Rehearsal(Settings {
+    period: 10ms,
+    buffers: max(total.round_up(slowest) / slowest + rng.between(1, 2), 2),
+    mode: each(Mode.all),
+    margin,
+    history: rng.between(1, 10),
+    rate: RateRules { max_interval },
+  })
+
+  stage.gpu = each(Gpu.all)
+  cause_trouble(edit stage, edit rng)
+  stage.run(12s, _ => load)
+  expect stage.missed_at.filter(at => at >= 12s) == []
+  expect stage.shown_since(12s).size >= 20
+  expect stage.shown_since(12s).all(shown => shown.delay() <= total)
 }

@@ -16,6 +16,9 @@ type Model {
   drawn_at: List<Duration> = [],
   simulation_times: List<Duration> = [],
   drawing_times: List<Duration> = [],
+  // Whether each frame was handed over while an earlier one was still out.
+  had_company: List<Bool> = [],
+  lone_drawing_times: List<Duration> = [0s],
 }
 
 fn Model.hoped_for(self, times: [Duration]) -> Duration {
@@ -90,6 +93,19 @@ fn Model.try_start(edit self) -> Start {
   :go(frame)
 }
 
+fn Model.finish_drawing(edit self) {
+  var time = @now - @current_drawing_began()
+  if @had_company[@drawn_at.size] {
+    alone = @lone_drawing_times.last_items(2).sorted()[0]
+    time = alone.clamp(time, @now - @simulated_at[@drawn_at.size])
+  } else {
+    @lone_drawing_times.push(time)
+  }
+
+  @drawing_times.push(time)
+  @drawn_at.push(@now)
+}
+
 type Step = wait | start | finish_simulation | begin_drawing | finish_drawing | refresh
 
 test "every start is planned as the slow model plans it" (seed: u32) {
@@ -104,7 +120,7 @@ test "every start is planned as the slow model plans it" (seed: u32) {
     rate: RateRules { misses_to_drop: rng.between(1, 3), spare_frames_to_recover: 2 },
   }
 
-  var model = Model { pacer: Pacer(settings), settings }, handed_over = 0
+  var model = Model { pacer: Pacer(settings), settings }
   longest_wait = rng.between(2, 15)
   for _ in 0..1000 {
     now = model.now
@@ -119,10 +135,11 @@ test "every start is planned as the slow model plans it" (seed: u32) {
         model.simulated_at.push(now)
         model.pacer.signal_simulated(model.simulated_at.size, now)
       }
-      :begin_drawing => if model.pacer.begin_drawing() is not none { handed_over += 1 }
-      :finish_drawing => if model.drawn_at.size < handed_over {
-        model.drawing_times.push(now - model.current_drawing_began())
-        model.drawn_at.push(now)
+      :begin_drawing => if model.pacer.begin_drawing() is not none {
+        model.had_company.push(model.drawn_at.size < model.had_company.size)
+      }
+      :finish_drawing => if model.drawn_at.size < model.had_company.size {
+        model.finish_drawing()
         model.pacer.signal_drawn(model.drawn_at.size, now)
       }
       :refresh => _ = model.pacer.refresh(now)
