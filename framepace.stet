@@ -138,6 +138,15 @@ pub type Pacer {
 
   claim every pub method except [refresh, take_report] { @report == old @report }
   claim every pub method except [resize] { @extent == old @extent }
+  claim every pub method except [try_start] {
+    @planned_start == old @planned_start and @last_show_at == old @last_show_at
+  }
+
+  // Time moves only when a caller says so, and the settings never change.
+  claim every pub method except [try_start, signal_simulated, signal_drawn, refresh] {
+    @now == old @now
+  }
+  claim every pub method { @settings == old @settings }
   // A frame stays as it was started, and keeps the times of its fences, until it's released.
   claim every pub method {
     every number in max(@chain.shown, 1)..old @chain.started + 1 { @keeps_frame(old self, number) }
@@ -229,6 +238,8 @@ pub fn Pacer.try_start(edit self, now: Duration) -> Start {
   claim if result is :wait_until(time) {
     time > @now and @planned_start == time and not (old self).has_reached_plan(@now)
   }
+
+  claim if result is not :go(_) { @last_show_at == old @last_show_at }
 
   claim @now == max(old @now, now)
   claim never allocates
@@ -334,12 +345,11 @@ pub fn Pacer.refresh(edit self, now: Duration) -> Refresh {
   }
 
   // Pictures are evenly spaced, and from the first one on, each due refresh is counted once.
-  claim @next_refresh
-    == if result == :not_due {
-      old @next_refresh
-    } else {
-      @latest_refresh() + (old self).frame_time()
-    }
+  claim if result == :not_due {
+    @next_refresh == old @next_refresh
+  } else {
+    @next_refresh == @latest_refresh() + @settings.period * (old self).interval()
+  }
 
   claim if (old self).displayed() == 0 { @report.missed == old @report.missed }
   claim if (old self).displayed() > 0 and result != :not_due and @next_refresh < end_of_time {
@@ -640,6 +650,11 @@ fn Pacer.slot(self, number: Size) -> read Slot {
 
 fn Pacer.frame(self, number: Size) -> Frame {
   proved require number >= 1
+  claim result.number == number and result.buffer == (number - 1) % @settings.buffers
+  claim result.started_at == @slot_of(number).started_at
+    and result.show_at == @slot_of(number).show_at
+  claim result.extent == @slot_of(number).extent
+  claim result.needs_allocation == @slot_of(number).needs_allocation
 
   slot = @slot(number)
   Frame {

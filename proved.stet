@@ -64,3 +64,21 @@ pub fn miss_in_a_row(edit rate: Rate) {
     rate.record_misses(1)
   }
 }
+
+// From any state, the configured number of spare frames in a row raises the rate, if it can go
+// higher.
+pub fn spare_in_a_row(edit rate: Rate) {
+  claim rate.interval == max(old rate.interval - 1, 1)
+
+  spec start = rate
+  for done in 0..rate.rules.spare_frames_to_recover {
+    invariant if start.spare_run + done < start.rules.spare_frames_to_recover {
+      rate.interval == start.interval and rate.spare_run == start.spare_run + done
+    } else {
+      rate.interval == max(start.interval - 1, 1)
+        and rate.spare_run == start.spare_run + done - start.rules.spare_frames_to_recover
+    }
+
+    rate.record_frame(:spare)
+  }
+}
