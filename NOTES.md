@@ -6,7 +6,7 @@
 - **How long did a drawing take, if several were out?** The pacer sees only when each finished, and can't tell whether the GPU queued them or overlapped them. Here such a drawing counts from when the one before it finished, but as no quicker than the faster of the last two that had nothing ahead of them, if it was out for that long. So after two such hitches in a row, a GPU that only queues is charged too much until a frame is drawn alone.
 
 ## Rules that must always hold
-1. A buffer is never simulated or drawn into while it's displayed, and no two frames in flight share one.
+1. While a buffer is displayed, it's never simulated into, drawn into or reported as released, and no two frames in flight share one.
 2. A frame is never drawn before its simulation fence completes, or shown before its drawing fence does.
 3. Displayed frame numbers never go backward, and queued display never skips one.
 4. The rate drops after the configured run of misses, and for no other reason.
