@@ -31,6 +31,13 @@ test "the first frames are aimed far enough ahead for work that hasn't been meas
   expect stage.missed_at == [] and stage.shown[0].at == 20ms
 }
 
+test "a first frame that loads the scene doesn't hold up the second" {
+  var stage = Rehearsal(Settings { mode: each(Mode.all) })
+  stage.run(5s, frame => work(if frame.number == 1 { 2s } else { 2ms }, 3ms))
+  expect stage.missed_at.size == 0 and stage.pacer.interval() == 1
+  expect stage.shown.last()?.delay() == 6ms
+}
+
 test "one late frame costs one refresh, and then the delay is what it was" {
   mode = each(Mode.all)
   var stage = Rehearsal(every_10ms(mode))
