@@ -47,6 +47,28 @@ test "one late frame costs one refresh, and then the delay is what it was" {
   expect stage.shown_since(240ms).all(shown => shown.delay() == 6ms)
 }
 
+test "once a stall is over, the picture doesn't freeze again" (seed: u32) {
+  var rng = random.new(seed)
+  var stage = Rehearsal(Settings {
+    period: 10ms,
+    buffers: rng.between(2, 6),
+    mode: each(Mode.all),
+    history: each(1, 2, 60),
+    rate: RateRules { max_interval: 1 },
+  })
+
+  stage.gpu = Gpu.all[rng.below(Gpu.all.size)]
+  (stalled, stall) = (each(1, 2, rng.between(3, 12)), 1ms * rng.between(10, 900))
+  usual = work(100us * rng.below(45), 100us * rng.below(45))
+  slow = each(work(stall, usual.draw), work(usual.simulate, stall))
+  stage.run(stall * 2 + 400ms, frame => if frame.number == stalled { slow } else { usual })
+  expect stage.pacer.displayed() > stalled
+  resumed = stage.shown.first_where(shown => shown.frame.number >= stalled)?.at else 0s
+
+  // Stages that haven't been measured, or that overlap, may be misjudged by one refresh.
+  expect stage.missed_at.all(at => at < resumed or not stage.missed_at.has(at + 10ms))
+}
+
 test "a backlog drains after a long hitch, however many buffers it filled" {
   full_rate = RateRules { max_interval: 1 }
   var stage = Rehearsal(Settings { ..every_10ms(each(Mode.all)), buffers: 8, rate: full_rate })
