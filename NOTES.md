@@ -22,6 +22,6 @@
 - Due refreshes that the display sleeps through are all reported as missed, but lower the rate by one step at most. The spacing of pictures restarts from the refresh at which it wakes, and a frame that's shown there doesn't count toward recovery.
 - A stage is predicted to take as long as its slowest recent frame, including its thread's time to wake. A full history forgives its one slowest sample, unless that's the latest.
 - An unmeasured stage is assumed to take a whole period, so the first picture is meant for the second refresh.
-- A frame is aimed past a refresh only if even the fastest recent times couldn't meet it, or an earlier frame needs it. Each frame is meant for a later refresh than the one before.
+- A frame is aimed past a refresh only if even the fastest recent times couldn't meet it, or an earlier frame needs it. One time alone may be a stall, so it takes two to rule a refresh out, and a `history` of 1 counts as 2. Each frame is meant for a later refresh than the one before.
 - A resize keeps the history, so predictions follow the new size as they follow any change of load.
 - Closing the chain doesn't show the frames in flight, and a closed chain can't be reopened.

@@ -32,7 +32,7 @@ pub type History {
   is_full: Bool = false,
   latest: Duration,
   extremes: Extremes,
-} where next < ring.size
+} where next < ring.size and ring.size >= 2
   claim @latest >= 0s and every sample in @ring { sample >= 0s }
   // The extremes are never stale.
   claim if @samples().is_empty() {
@@ -51,12 +51,12 @@ spec fn History.recent(self) -> [Duration] {
   if @is_full { @ring[@next..] + @ring[..@next] } else { @ring[..@next] }
 }
 
-// `guess` is the prediction until there's a sample.
+// `guess` is the prediction until there's a sample. At least two are kept, for `fastest`.
 pub fn History.new(length: HistoryLength, guess: Duration) -> History {
   require guess >= 0s
-  claim result.recent().is_empty() and result.ring.size == length and result.latest == guess
+  claim result.recent().is_empty() and result.ring.size == max(length, 2) and result.latest == guess
 
-  History { ring: List.filled(length, 0s), latest: guess, extremes: Extremes.of(guess) }
+  History { ring: List.filled(max(length, 2), 0s), latest: guess, extremes: Extremes.of(guess) }
 }
 
 pub fn History.record(edit self, time: Duration) {
@@ -86,14 +86,17 @@ pub fn History.record(edit self, time: Duration) {
 }
 
 // The least time that it's reasonable to hope for.
+//
+// A frame is never shown before the refresh that it's aimed at, so if this is too long, the picture
+// freezes. A lone sample may be a stall, and so it rules out nothing.
 pub fn History.fastest(self) -> Duration {
-  claim if @samples().is_empty() {
-    result == @latest
-  } else {
-    @samples().has(result) and every sample in @samples() { result <= sample }
+  claim match @samples().size {
+    0 => result == @latest
+    1 => result == 0s
+    else => @samples().has(result) and every sample in @samples() { result <= sample }
   }
 
-  @extremes.fastest
+  if @next == 1 and not @is_full { 0s } else { @extremes.fastest }
 }
 
 // The time to allow for.

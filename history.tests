@@ -27,7 +27,8 @@ test "it agrees with sorting the last few samples" (samples: List<Millis>) {
     history.record(time)
     recent = times[..at + 1].last_items(length).sorted()
     forgiven = if recent.size == length { 1 } else { 0 }
-    expect history.fastest() == recent[0]
+    fastest = times[..at + 1].last_items(max(length, 2)).sorted()[0]
+    expect history.fastest() == if at == 0 { 0s } else { fastest }
     expect history.safe() == (recent.first_items(recent.size - forgiven).list() + [time]).max()
   }
 }

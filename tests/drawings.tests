@@ -29,14 +29,15 @@ test "a frame is aimed past every drawing that's ahead of it" {
   var pacer = Pacer(Settings { ..full_rate(:newest_only), margin: 1s })
   (out, is_handed_over) = (each(1..=5), each(false, true))
 
-  // The first frame shows that simulating takes no time, and that drawing takes 30 ms.
-  for number in 1..=out + 1 {
+  // The first two frames show that simulating takes no time, and that drawing takes 30 ms.
+  for number in 1..=out + 2 {
     expect pacer.try_start(0s) is :go(_)
     pacer.signal_simulated(number, 0s)
-    if number == 1 or is_handed_over { _ = pacer.begin_drawing() }
+    if number <= 2 or is_handed_over { _ = pacer.begin_drawing() }
   }
 
   pacer.signal_drawn(1, 30ms)
+  pacer.signal_drawn(2, 60ms)
   expect pacer.try_start(200ms) is :go(frame) and frame.show_at == 200ms + 30ms * out
 }
 

@@ -22,7 +22,8 @@ type Model {
 }
 
 fn Model.hoped_for(self, times: [Duration]) -> Duration {
-  times.last_items(@settings.history).min() else @settings.period
+  if times.size == 1 { return 0s }
+  times.last_items(max(@settings.history, 2)).min() else @settings.period
 }
 
 fn Model.allowed_for(self, times: [Duration]) -> Duration {
