@@ -32,6 +32,12 @@ test "misses that are far apart never lower the rate" {
   expect stage.missed_at.size == 9 and stage.pacer.interval() == 1
 }
 
+test "three misses that are 25 s apart don't halve the rate of work that only just fits" {
+  var stage = Rehearsal(Settings { buffers: 2, mode: each(Mode.all) })
+  stage.run(80s, frame => work(6ms, if frame.number % 1500 == 0 { 12ms } else { 10ms }))
+  expect stage.missed_at.size == 3 and stage.pacer.interval() == 1
+}
+
 type Millis = u8 where 1 <= it <= 19
 
 test "steady work settles at the fastest rate that it fits" (simulate: Millis, draw: Millis) {
