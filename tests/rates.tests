@@ -1,4 +1,5 @@
 import framepace { Mode, Pacer, RateRules, Settings }
+import random
 import ./rehearsal { Rehearsal, Work, work }
 
 fn every_10ms(mode: Mode) -> Settings {
@@ -36,6 +37,38 @@ test "three misses that are 25 s apart don't halve the rate of work that only ju
   var stage = Rehearsal(Settings { buffers: 2, mode: each(Mode.all) })
   stage.run(80s, frame => work(6ms, if frame.number % 1500 == 0 { 12ms } else { 10ms }))
   expect stage.missed_at.size == 3 and stage.pacer.interval() == 1
+}
+
+test "work that fills every refresh keeps its rate through lone misses, with any margin" (
+  seed: u32,
+) {
+  var rng = random.new(seed)
+  buffers = each(2, 3, 5)
+  simulate = 100us * rng.below(100)
+  draw = 100us * rng.below(100)
+  load = work(simulate, if buffers == 2 { min(draw, 10ms - simulate) } else { draw })
+  margin = 500us * rng.below(each(4, 100))
+  var stage = Rehearsal(Settings { ..every_10ms(each(Mode.all)), buffers, margin })
+  for _ in 0..5 {
+    stage.run(500ms, _ => load)
+    stage.display_wakes_at = stage.pacer.next_refresh + 10ms
+  }
+
+  expect stage.missed_at.size >= 4 and stage.pacer.interval() == 1
+  expect stage.shown.size + stage.missed_at.size == 248
+}
+
+// The margin is what allows for a late display, so this work really is too slow.
+test "work that a late display leaves no time for lowers the rate" {
+  buffers = each(2, 3)
+  var stage = Rehearsal(Settings { ..every_10ms(each(Mode.all)), buffers })
+  load = if buffers == 2 { work(4800us, 5ms) } else { work(9900us, 9900us) }
+  while stage.now < 2s {
+    stage.display_wakes_at = stage.pacer.next_refresh + 500us
+    stage.run(stage.display_wakes_at - stage.now + 1us, _ => load)
+  }
+
+  expect stage.pacer.interval() == 2 and stage.missed_at.size == 3
 }
 
 type Millis = u8 where 1 <= it <= 19
