@@ -401,7 +401,7 @@ pub fn Pacer.refresh(edit self, now: Duration) -> Refresh {
     is_spare =
       @report.missed == before.report.missed and before.has_time_to_spare(shown.frame.number)
     recovers = is_spare and before.rate.spare_run + 1 == @settings.rate.spare_frames_to_recover
-    ends_run = @completes_run(before) or before.fits_rate(shown.frame.number)
+    ends_run = @completes_run(before) or before.fits_rate(shown.frame.number, shown.at)
     @rate.miss_run == (if ends_run { 0 } else { @run_after(before) })
       and @rate.spare_run == (if is_spare and not recovers { before.rate.spare_run + 1 } else { 0 })
       and (if recovers {
@@ -432,7 +432,7 @@ pub fn Pacer.refresh(edit self, now: Duration) -> Refresh {
   if has_missed { @record_misses(slept_through) }
 
   // If this frame counted toward recovery, it could undo the drop before anyone had seen it.
-  effort = @effort(number)
+  effort = @effort(number, at)
   @rate.record_frame(if has_missed and effort == :spare { :kept } else { effort })
   displayed = Displayed { frame: @frame(number), at }
   @report.record_frame(
@@ -515,15 +515,25 @@ spec fn Settings.is_in_range(self) -> Bool {
 
 // Each stage takes at most `budget`, and both with the margin take at most that for each buffer
 // that isn't on the screen. The numbers are in microseconds.
-spec fn Settings.allows(self, simulation: Duration, drawing: Duration, budget: Int) -> Bool {
+spec fn Settings.allows(
+  self,
+  simulation: Duration,
+  drawing: Duration,
+  margin: Duration,
+  budget: Int,
+) -> Bool {
   simulation.micros() <= budget
     and drawing.micros() <= budget
-    and simulation.micros() + drawing.micros() + @margin.micros() <= budget * (@buffers - 1)
+    and simulation.micros() + drawing.micros() + margin.micros() <= budget * (@buffers - 1)
 }
 
-spec fn Pacer.fits_rate(self, number: Int) -> Bool {
-  cost = @slot_of(number).cost
-  @settings.allows(cost.simulation, cost.drawing, @settings.period.micros() * @interval())
+// A frame that's shown within the time that its buffer has needs no room for the margin.
+spec fn Pacer.fits_rate(self, number: Int, shown_at: Duration) -> Bool {
+  slot = @slot_of(number)
+  budget = @settings.period.micros() * @interval()
+  kept_up = (shown_at - slot.started_at).micros() <= budget * (@settings.buffers - 1)
+  margin = if kept_up { 0s } else { @settings.margin }
+  @settings.allows(slot.cost.simulation, slot.cost.drawing, margin, budget)
 }
 
 // The next faster rate, less the spare share, allows the frame's times and the predicted ones.
@@ -533,19 +543,24 @@ spec fn Pacer.has_time_to_spare(self, number: Int) -> Bool {
     and @settings.allows(
       max(cost.simulation, @simulation_times.safe()),
       max(cost.drawing, @drawing_times.safe()),
+      @settings.margin,
       @settings.period.micros() * (@interval() - 1) * (100 - @settings.spare_percent) / 100,
     )
 }
 
-fn Pacer.effort(self, number: Size) -> Effort {
+fn Pacer.effort(self, number: Size, shown_at: Duration) -> Effort {
   proved require number >= 1
   claim if @settings.is_in_range() {
-    (result == :strained) == not @fits_rate(number)
+    (result == :strained) == not @fits_rate(number, shown_at)
       and (result == :spare) == @has_time_to_spare(number)
   }
 
+  // The margin allows for time that isn't measured, such as a display that wakes late. A frame that
+  // was shown in time to keep the buffers going round has lost too little of that to matter.
   cost = @slot(number).cost
-  if not @fits(cost, @frame_time()) { return :strained }
+  kept_up = shown_at - @slot(number).started_at <= @frame_time() * (@chain.buffers - 1)
+  margin = if kept_up { 0s } else { @settings.margin }
+  if not @fits(cost, margin, @frame_time()) { return :strained }
   if @rate.interval == 1 { return :kept }
 
   // The predictions have to fit too. Otherwise frames would start too early for the faster rate,
@@ -556,14 +571,15 @@ fn Pacer.effort(self, number: Size) -> Effort {
   }
 
   faster = @frame_time() - @settings.period
-  if @fits(feared, faster * (100 - @settings.spare_percent) / 100) { :spare } else { :kept }
+  budget = faster * (100 - @settings.spare_percent) / 100
+  if @fits(feared, @settings.margin, budget) { :spare } else { :kept }
 }
 
 // Whether frames of this cost can follow one another at this spacing. The stages overlap, as far as
 // there are buffers for them besides the one on the screen.
-fn Pacer.fits(self, cost: Cost, spacing: Duration) -> Bool {
+fn Pacer.fits(self, cost: Cost, margin: Duration, spacing: Duration) -> Bool {
   max(cost.simulation, cost.drawing) <= spacing
-    and cost.simulation + cost.drawing + @settings.margin <= spacing * (@chain.buffers - 1)
+    and cost.simulation + cost.drawing + margin <= spacing * (@chain.buffers - 1)
 }
 
 fn Pacer.frame_to_show(self, at: Duration) -> Size? {
