@@ -106,6 +106,15 @@ test "the rate recovers only after the whole run with time to spare, and without
   expect stage.pacer.interval() == 1 and stage.missed_at.size == misses
 }
 
+test "recovering with frames started far ahead doesn't drop the rate again" {
+  rate = RateRules { misses_to_drop: 1 }
+  var stage = Rehearsal(Settings { buffers: 7, margin: 60ms, mode: each(Mode.all), rate })
+  stage.run(2s, _ => work(4ms, 25ms))
+  expect stage.pacer.interval() > 1
+  stage.run(20s, _ => work(4ms, 8ms))
+  expect stage.missed_at.count(at => at > 2s) == 0 and stage.pacer.interval() == 1
+}
+
 test "work that would only just fit the faster rate doesn't bring it back" {
   var stage = at_half_rate(each(Mode.all))
   load = each(work(2ms, 8501us), work(8501us, 2ms), work(8001us, 8ms))
