@@ -115,6 +115,28 @@ test "recovering with frames started far ahead doesn't drop the rate again" {
   expect stage.missed_at.count(at => at > 2s) == 0 and stage.pacer.interval() == 1
 }
 
+test "light work gets back the full rate without a missed refresh or a late frame" (seed: u32) {
+  var rng = random.new(seed)
+  margin = 500us * rng.below(each(20, 300))
+  light = work(100us * rng.between(1, 85), 100us * rng.between(1, 85))
+  total = light.simulate + light.draw + margin
+  var stage = Rehearsal(Settings {
+    period: 10ms,
+    buffers: total.round_up(8500us) / 8500us + rng.between(1, 3),
+    mode: each(Mode.all),
+    margin,
+    history: rng.between(1, 10),
+    rate: RateRules { misses_to_drop: rng.between(1, 3), spare_frames_to_recover: each(1, 2, 9) },
+  })
+
+  stage.run(2s, _ => work(2ms, 35ms))
+  expect stage.pacer.interval() == 4
+  stage.run(4s, _ => light)
+  expect stage.missed_at.filter(at => at > 2s) == [] and stage.pacer.interval() == 1
+  expect stage.shown_since(2s).all(shown => shown.at == shown.frame.show_at)
+  expect stage.shown.last()?.delay() == total
+}
+
 test "work that would only just fit the faster rate doesn't bring it back" {
   var stage = at_half_rate(each(Mode.all))
   load = each(work(2ms, 8501us), work(8501us, 2ms), work(8001us, 8ms))
