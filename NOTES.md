@@ -18,7 +18,7 @@
 - A miss is a due refresh that gets no new picture, even if the program was just idle. A late frame isn't a second miss, and nothing is missed before the first picture.
 - Work fits a rate if each stage takes at most one frame's time, and both together, with the margin, take at most one frame's time for each buffer that isn't on the screen. A frame that reached the screen within that time needs no room for the margin to end a run of misses.
 - A frame has time to spare only if the predictions fit the faster rate too. So heavy frames have to leave the history before the run toward recovery begins.
-- A new rate begins after the next due refresh.
+- A new rate begins after the next due refresh. So a completed run toward recovery waits until at most one frame is in flight. To let that happen, a margin of over a period is cut to one period while the run is one frame short.
 - Due refreshes that the display sleeps through are all reported as missed, but lower the rate by one step at most. The spacing of pictures restarts from the refresh at which it wakes, and a frame that's shown there doesn't count toward recovery.
 - A stage is predicted to take as long as its slowest recent frame, including its thread's time to wake. A full history forgives its one slowest sample, unless that's the latest.
 - An unmeasured stage is assumed to take a whole period, so the first picture is meant for the second refresh.

@@ -104,7 +104,7 @@ pub type Pacer {
   pub readonly extent: Extent,
   pub readonly report: Report,
   chain: Chain,
-  rate: Rate,
+  internal readonly rate: Rate,
   slots: List<Slot>,
   simulation_times: History,
   drawing_times: History,
@@ -395,15 +395,17 @@ pub fn Pacer.refresh(edit self, now: Duration) -> Refresh {
   }
 
   // A frame that fits its rate ends a run of misses. Each one with time to spare adds to the run
-  // toward recovery, and any other ends it.
+  // toward recovery, and any other ends it. A whole run waits until at most one frame is in flight.
   claim if result is :shown(shown) and @settings.is_in_range() {
     before = old self
     is_spare =
       @report.missed == before.report.missed and before.has_time_to_spare(shown.frame.number)
-    recovers = is_spare and before.rate.spare_run + 1 == @settings.rate.spare_frames_to_recover
+    is_last = before.rate.spare_run + 1 == @settings.rate.spare_frames_to_recover
+    recovers = is_spare and is_last and @chain.started <= shown.frame.number + 1
     ends_run = @completes_run(before) or before.fits_rate(shown.frame.number, shown.at)
     @rate.miss_run == (if ends_run { 0 } else { @run_after(before) })
-      and @rate.spare_run == (if is_spare and not recovers { before.rate.spare_run + 1 } else { 0 })
+      and @rate.spare_run
+        == (if is_spare and not recovers { before.rate.spare_run + Int(not is_last) } else { 0 })
       and (if recovers {
         @interval() == before.interval() - 1
       } else {
@@ -433,7 +435,12 @@ pub fn Pacer.refresh(edit self, now: Duration) -> Refresh {
 
   // If this frame counted toward recovery, it could undo the drop before anyone had seen it.
   effort = @effort(number, at)
-  @rate.record_frame(if has_missed and effort == :spare { :kept } else { effort })
+  @rate.record_frame(
+    if has_missed and effort == :spare { :kept } else { effort },
+    // A faster rate begins after the next frame, so none past that may be aimed by the slower one.
+    may_recover: @chain.started <= number + 1,
+  )
+
   displayed = Displayed { frame: @frame(number), at }
   @report.record_frame(
     displayed.delay(),
@@ -561,7 +568,12 @@ fn Pacer.effort(self, number: Size, shown_at: Duration) -> Effort {
   kept_up = shown_at - @slot(number).started_at <= @frame_time() * (@chain.buffers - 1)
   margin = if kept_up { 0s } else { @settings.margin }
   if not @fits(cost, margin, @frame_time()) { return :strained }
-  if @rate.interval == 1 { return :kept }
+  if @is_spare(cost) { :spare } else { :kept }
+}
+
+// Whether a frame of this cost would leave time to spare at the next faster rate.
+fn Pacer.is_spare(self, cost: Cost) -> Bool {
+  if @rate.interval == 1 { return false }
 
   // The predictions have to fit too. Otherwise frames would start too early for the faster rate,
   // and recovering would itself cause a miss.
@@ -571,8 +583,7 @@ fn Pacer.effort(self, number: Size, shown_at: Duration) -> Effort {
   }
 
   faster = @frame_time() - @settings.period
-  budget = faster * (100 - @settings.spare_percent) / 100
-  if @fits(feared, @settings.margin, budget) { :spare } else { :kept }
+  @fits(feared, @settings.margin, faster * (100 - @settings.spare_percent) / 100)
 }
 
 // Whether frames of this cost can follow one another at this spacing. The stages overlap, as far as
@@ -616,8 +627,13 @@ fn Pacer.first_reachable_refresh(self, start: Duration) -> Duration {
 }
 
 // How long before its refresh a frame starts.
+//
+// The rate can't recover with two frames in flight. A margin of over a period may always keep that
+// many there, so it's cut short while the rate is about to.
 fn Pacer.lead(self) -> Duration {
-  @simulation_times.safe() + @drawing_times.safe() + @settings.margin
+  is_recovering = @rate.is_nearly_recovered() and @is_spare(Cost {})
+  margin = if is_recovering { min(@settings.margin, @settings.period) } else { @settings.margin }
+  @simulation_times.safe() + @drawing_times.safe() + margin
 }
 
 // The soonest that drawing could finish the frames that are already simulated.

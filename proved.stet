@@ -2,27 +2,28 @@
 
 import ./rate { Count, Effort, Rate, RateRules }
 
-pub type Event = misses(Count) | frame(Effort)
+// A frame also says whether the rate may recover with it.
+pub type Event = misses(Count) | frame(Effort, Bool)
 
 // The misses since the last frame that fit its rate.
 spec fn miss_run(events: [Event]) -> Int {
   last = events.last() else return 0
   match last {
     :misses(count) => miss_run(events[..events.size - 1]) + count
-    :frame(:strained) => miss_run(events[..events.size - 1])
-    :frame(_) => 0
+    :frame(:strained, _) => miss_run(events[..events.size - 1])
+    :frame(_, _) => 0
   }
 }
 
 spec fn ends_with_spare_frames(events: [Event], count: Int) -> Bool {
   count <= events.size
-    and every at in events.size - count..events.size { events[at] == :frame(:spare) }
+    and every at in events.size - count..events.size { events[at] is :frame(:spare, _) }
 }
 
 fn record(edit rate: Rate, event: Event) {
   match event {
     :misses(count) => rate.record_misses(count)
-    :frame(effort) => rate.record_frame(effort)
+    :frame(effort, may_recover) => rate.record_frame(effort, may_recover)
   }
 }
 

@@ -47,12 +47,17 @@ pub fn Rate.record_misses(edit self, count: Count) {
   }
 }
 
-pub fn Rate.record_frame(edit self, effort: Effort) {
-  spec completes_run =
-    effort == :spare and old @spare_run + 1 == (old @rules).spare_frames_to_recover
+// Whether one more frame with time to spare would complete the run toward recovery.
+pub fn Rate.is_nearly_recovered(self) -> Bool { @spare_run + 1 == @rules.spare_frames_to_recover }
+
+// Unless `may_recover`, a frame that would complete the run toward recovery leaves it one short.
+pub fn Rate.record_frame(edit self, effort: Effort, may_recover: Bool = true) {
+  spec is_last = old @spare_run + 1 == (old @rules).spare_frames_to_recover
+  spec completes_run = effort == :spare and is_last and may_recover
 
   claim @interval == max(old @interval - Int(completes_run), 1)
-  claim @spare_run == if effort == :spare and not completes_run { old @spare_run + 1 } else { 0 }
+  claim @spare_run
+    == if effort == :spare and not completes_run { old @spare_run + Int(not is_last) } else { 0 }
   claim @miss_run == if effort == :strained { old @miss_run } else { 0 }
 
   // Work that's a little too slow misses only every few refreshes. If the frames in between ended
@@ -61,9 +66,9 @@ pub fn Rate.record_frame(edit self, effort: Effort) {
 
   if effort != :spare {
     @spare_run = 0
-  } else if @spare_run + 1 < @rules.spare_frames_to_recover {
+  } else if not @is_nearly_recovered() {
     @spare_run += 1
-  } else {
+  } else if may_recover {
     @spare_run = 0
     if @interval > 1 { @interval -= 1 }
   }

@@ -1,8 +1,8 @@
 // Compares every answer of `try_start` with a slow model, which remembers every frame and tries the
 // refreshes one at a time. It takes the screen and the rate from the pacer, since those are proved.
 
-import framepace { Extent, Frame, Mode, Pacer, RateRules, Settings, Start }
 import random
+import ../framepace { Extent, Frame, Mode, Pacer, RateRules, Settings, Start }
 
 type Model {
   pacer: Pacer,
@@ -65,6 +65,18 @@ fn Model.aim(self, start: Duration) -> Duration {
   }
 }
 
+// It's at most a period when the run toward recovery is one short, and the predictions have time to
+// spare at the faster rate.
+fn Model.margin(self) -> Duration {
+  (simulation, drawing) = (@allowed_for(@simulation_times), @allowed_for(@drawing_times))
+  budget = @settings.period * (@pacer.interval() - 1) * (100 - @settings.spare_percent) / 100
+  is_recovering = @pacer.interval() > 1
+    and @pacer.rate.spare_run == @settings.rate.spare_frames_to_recover - 1
+    and max(simulation, drawing) <= budget
+    and simulation + drawing + @settings.margin <= budget * (@settings.buffers - 1)
+  if is_recovering { min(@settings.margin, @settings.period) } else { @settings.margin }
+}
+
 fn Model.try_start(edit self) -> Start {
   in_use = @frames.size - max(@pacer.displayed() - 1, 0)
   if @simulated_at.size < @frames.size or in_use == @settings.buffers { return :wait_for_fence }
@@ -72,8 +84,7 @@ fn Model.try_start(edit self) -> Start {
   has_waited = @told_to_wait_until is some(time) and time <= @now
   start = if has_waited { @told_to_wait_until else @now } else { @now }
   show_at = @aim(start)
-  latest =
-    show_at - @settings.margin - @allowed_for(@drawing_times) - @allowed_for(@simulation_times)
+  latest = show_at - @margin() - @allowed_for(@drawing_times) - @allowed_for(@simulation_times)
   if not has_waited and @now < latest {
     @told_to_wait_until = latest
     return :wait_until(latest)
