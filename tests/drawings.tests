@@ -84,3 +84,11 @@ test "overlapping doesn't hide that drawing is too slow for the rate" {
   // Overlapping keeps most refreshes filled, so the run of misses can take a while to complete.
   expect stage.pacer.interval() == 2 and stage.missed_at.size <= 4
 }
+
+test "drawings that get too slow while they overlap don't stutter for good" {
+  var stage = rehearse(Settings { buffers: 4 }, :overlapping)
+  stage.run(2s, _ => work(12ms, 3ms))
+  stage.run(2s, _ => work(12ms, 17ms))
+  stage.run(20s, _ => work(12ms, 45ms))
+  expect stage.missed_at.count(at => at > 14s) == 0 and stage.pacer.interval() == 3
+}
