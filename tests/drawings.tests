@@ -92,3 +92,28 @@ test "drawings that get too slow while they overlap don't stutter for good" {
   stage.run(20s, _ => work(12ms, 45ms))
   expect stage.missed_at.count(at => at > 14s) == 0 and stage.pacer.interval() == 3
 }
+
+test "however a scene gets heavier, it settles with every picture on time" (seed: u32) {
+  var rng = random.new(seed)
+  settings = Settings {
+    period: 10ms,
+    buffers: rng.between(3, 8),
+    mode: each(Mode.all),
+    margin: 500us * rng.below(5),
+    history: rng.between(1, 30),
+  }
+
+  var stage = rehearse(settings, each(Gpu.all))
+  simulate = 100us * rng.below(100)
+  var draw = 3ms
+  for step in [0s, 7ms, 1ms * rng.below(4), 1ms * rng.below(27)] {
+    draw += step + 100us * rng.below(3)
+    stage.run(500ms, _ => work(simulate, draw))
+  }
+
+  stage.run(12s, _ => work(simulate, draw))
+  settled = stage.shown_since(13s)
+  expect stage.missed_at.filter(at => at >= 13s) == [] and settled.size >= 25
+  expect settled.all(shown => shown.at == shown.frame.show_at)
+  expect settled.all(shown => shown.delay() <= simulate + draw + settings.margin)
+}
