@@ -3,7 +3,7 @@
 ## Open questions about the spec
 - **What ends a "run of misses"?** Work that takes 20 ms on a 16.7 ms display never misses twice in a row, so a strict reading would let it stutter forever. Here a run is ended only by a frame whose work fits the current rate. A frame that was too slow for it neither adds to the run nor ends it. Misses that do come in a row always count. Uneven work, in which frames that fit keep ending the run, stays at its rate and shows up as misses in the report.
 - **May newest-only display show a frame early?** Here it may not. A frame is simulated for one refresh, so showing it sooner would make motion jump and leave that refresh with nothing new. "Newest" means the newest finished frame whose refresh has come.
-- **How long did a drawing take, if several were out?** The pacer sees only when each finished, and can't tell whether the GPU queued them or overlapped them. Here such a drawing counts from when the one before it finished, but as no quicker than the faster of the last two that had nothing ahead of them, if it was out for that long. So after two such hitches in a row, a GPU that only queues is charged too much until a frame is drawn alone.
+- **How long did a drawing take, if several were out?** The pacer sees only when each finished, and can't tell whether the GPU queued them or overlapped them. Here such a drawing counts from when the one before it finished, but as no quicker than the faster of the last two that had nothing ahead of them, if it was out for that long. If none has been drawn alone for `history` + `buffers` frames, a late one counts for all the time that it was out, and as one of those two. So after two hitches in a row, or while it's overloaded, a GPU that only queues may be charged too much, and starts early, until a frame is drawn alone. That never comes if its drawings take exactly a frame's time. The alternative is a setting that says which kind of GPU it is.
 
 ## Rules that must always hold
 1. While a buffer is displayed, it's never simulated into, drawn into or reported as released, and no two frames in flight share one.

@@ -118,6 +118,8 @@ pub type Pacer {
   last_show_at: Duration = 0s,
   // The times of the last two drawings that had nothing ahead of them.
   lone_drawing_times: (Duration, Duration) = (0s, 0s),
+  // The last frame that was drawn with nothing ahead of it.
+  last_drawn_alone: Size = 0,
 }
   claim @slots.size == @chain.buffers == @settings.buffers and @rate.rules == @settings.rate
   claim @now >= 0s and @next_refresh > 0s
@@ -313,11 +315,13 @@ pub fn Pacer.signal_drawn(edit self, frame: Int, now: Duration) fails WrongFrame
 
   @chain.signal_drawn(frame)
   @now = max(@now, now)
-  took = @drawing_time(frame)
+  is_doubted = @doubts_lone_times(frame)
+  took = if is_doubted { @now - @slot(frame).simulated_at } else { @drawing_time(frame) }
   edit slot = @slots[@chain.buffer_of(frame)]
   slot.drawn_at = @now
   slot.cost.drawing = took
-  if not slot.may_overlap { @lone_drawing_times = (@lone_drawing_times.1, took) }
+  if is_doubted or not slot.may_overlap { @lone_drawing_times = (@lone_drawing_times.1, took) }
+  if not slot.may_overlap { @last_drawn_alone = frame }
   @drawing_times.record(took)
   @last_drawn_at = @now
 }
@@ -658,6 +662,19 @@ fn Pacer.drawing_time(self, number: Size) -> Duration {
   if not slot.may_overlap { return gap }
   alone = min(@lone_drawing_times.0, @lone_drawing_times.1)
   max(gap, min(alone, @now - slot.simulated_at))
+}
+
+// Whether the drawing that has just finished is late, long after the last one that ran alone.
+//
+// By then the history has had time to learn from a GPU that only queues, and frames would be aimed
+// past its backlog. So this one overlaps, and the work has outgrown the lone times.
+fn Pacer.doubts_lone_times(self, number: Size) -> Bool {
+  proved require number >= 1
+
+  slot = @slot(number)
+  slot.may_overlap
+    and @now > slot.show_at
+    and number - @last_drawn_alone > @settings.history + @settings.buffers
 }
 
 // When the oldest unfinished drawing could have begun.

@@ -107,7 +107,11 @@ fn Model.try_start(edit self) -> Start {
 
 fn Model.finish_drawing(edit self) {
   var time = @now - @current_drawing_began()
-  if @had_company[@drawn_at.size] {
+  lately = @had_company[..@drawn_at.size + 1].last_items(@settings.history + @settings.buffers + 1)
+  if lately.all(had => had) and @now > @frames[@drawn_at.size].show_at {
+    time = @now - @simulated_at[@drawn_at.size]
+    @lone_drawing_times.push(time)
+  } else if @had_company[@drawn_at.size] {
     alone = @lone_drawing_times.last_items(2).sorted()[0]
     time = alone.clamp(time, @now - @simulated_at[@drawn_at.size])
   } else {
