@@ -165,6 +165,20 @@ test "a failure in one stage reaches its caller, and ends the other two" {
   }
 }
 
+test "a panic in an isolated drawing doesn't leave the other two stages waiting" {
+  sim.allow_panics(1)
+  with Wall = threads.new<Picture>(Settings {}) {
+    _ = tasks.within(10s, () => tasks.each_index(3, at => {
+      stage = Stage.all[at]
+      tasks.isolated(() => run(stage, frame => if stage == :drawing and frame.number == 5 {
+        panic("a bug in the caller's code")
+      })) catch tasks.StopReport(_) {}
+    }))
+
+    expect Wall.now() < 200ms
+  }
+}
+
 test "a deadline on one stage ends all three" {
   limited = each(Stage.all)
   with Wall = threads.new<Picture>(Settings {}) {
