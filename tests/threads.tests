@@ -179,6 +179,33 @@ test "a panic in an isolated drawing doesn't leave the other two stages waiting"
   }
 }
 
+type Ending = by_failure | by_panic | by_deadline
+
+// The period is long, so a stage that noticed only at its next refresh would be caught.
+test "however and whenever one stage ends, the other two end at once" {
+  sim.set_max_delay(0ms)
+  sim.allow_panics(1)
+  (ended, ending, last) = (each(Stage.all), each(Ending.all), each(1, 4))
+  with Wall = threads.new<Picture>(Settings { period: 1m, mode: :queued }) {
+    times = simulate(only: [], () => cores.map(Stage.all, stage => {
+      limit = if stage == ended and ending == :by_deadline { 70s * last } else { 1h }
+      _ = tasks.within(limit, () => tasks.isolated(() => run(stage, frame => {
+        if stage == ended and frame.number == last and ending != :by_deadline {
+          pause(1s)
+          if ending == :by_panic { panic("a bug in the caller's code") }
+          fail Broken { stage }
+        }
+      }))) catch _ {
+        :whole(())
+      }
+
+      Wall.now()
+    }))
+
+    expect times.all(time => time < 1h and time - times[Int(ended)] < 1s)
+  }
+}
+
 test "a deadline on one stage ends all three" {
   limited = each(Stage.all)
   with Wall = threads.new<Picture>(Settings {}) {
