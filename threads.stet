@@ -6,12 +6,13 @@
 // A buffer is moved to the thread that's working on it, and is never copied. The lock is held only
 // for those moves, and never while the caller's code runs.
 //
-// All three calls end when the chain is closed, and each closes it when it ends. So a failure or a
-// cancel on one thread doesn't leave the others waiting.
+// All three calls end when the chain is closed, or when one of them ends. So a failure, a panic or
+// a cancel on one thread doesn't leave the others waiting.
 
 pub module
 
-import tasks { Notify }
+import arrays
+import tasks { EndWake, Notify, UnitId }
 import ./framepace { Count, Displayed, Extent, Fences, Frame, Pacer, Report, Settings }
 
 // A wait that can be woken may run a millisecond over, so this much of its end uses the timer.
@@ -32,13 +33,17 @@ type Turn<T: Owned> = work(T) | wait(Duration) | stop
 // A frame, with the buffer that only its holder can reach.
 type Lease<B: Owned> { frame: Frame, buffer: B }
 
+// The unit of work that runs a stage. A panic or a limit would stop it before it could close the
+// chain, so its end wakes the other stages, and they look for that.
+type Runner { unit: UnitId, end_wakes: [EndWake; 3] }
+
 pub port type SwapChain<B: Owned> {
   pacer: Pacer,
   origin: MonotonicTime,
   // A buffer's place is empty before it's allocated, and while a thread has it.
   buffers: List<B?>,
   wakeups: [Notify; 3],
-  is_running: [Bool; 3] = [false; 3],
+  runners: [Runner?; 3] = [none, none, none],
   is_closed: Bool = false,
 }
 
@@ -96,11 +101,11 @@ pub fn display<B: Owned, E>(chain: port SwapChain<B>, show: fn(Displayed, B) fai
 fn run_stage<B: Owned, E>(chain: port SwapChain<B>, stage: Stage, work: fn(Notify) fails E) {
   wakeup = chain.join(stage) else fail AlreadyRunning { stage }
   work(wakeup) catch e {
-    chain.close()
+    chain.leave(stage)
     fail e
   }
 
-  chain.close()
+  chain.leave(stage)
 }
 
 // Asks until there's work, or returns none once the chain is closed or the task is canceled.
@@ -136,12 +141,21 @@ pub fn SwapChain.close(edit self) uses tasks {
   for wakeup in @wakeups { wakeup.wake_all() }
 }
 
-internal fn SwapChain.join(edit self, stage: Stage) -> Notify? {
-  if replace(edit @is_running[Int(stage)], true) { none } else { @wakeups[Int(stage)] }
+internal fn SwapChain.join(edit self, stage: Stage) -> Notify? uses tasks {
+  if @runners[Int(stage)] is not none { return none }
+  end_wakes = arrays.map(@wakeups, wakeup => wakeup.wake_one_at_end())
+  @runners[Int(stage)] = Runner { unit: tasks.current_unit(), end_wakes }
+  @wakeups[Int(stage)]
 }
 
-internal fn SwapChain.begin_simulation(edit self) -> Turn<Lease<B?>> uses Clock {
-  if @is_closed { return :stop }
+internal fn SwapChain.leave(edit self, stage: Stage) uses tasks {
+  runner = @runners[Int(stage)] else panic("a stage joins before it leaves")
+  for wake in runner.end_wakes { wake.cancel() }
+  @close()
+}
+
+internal fn SwapChain.begin_simulation(edit self) -> Turn<Lease<B?>> uses Clock, tasks {
+  if @is_over() { return :stop }
   now = @now()
   match @pacer.try_start(now) {
     :go(frame) => :work(Lease { frame, buffer: @buffers[frame.buffer].take() })
@@ -157,8 +171,8 @@ internal fn SwapChain.finish_simulation(edit self, take lease: Lease<B>) uses Cl
   @wake(:drawing)
 }
 
-internal fn SwapChain.begin_drawing(edit self) -> Turn<Lease<B>> {
-  if @is_closed { return :stop }
+internal fn SwapChain.begin_drawing(edit self) -> Turn<Lease<B>> uses tasks {
+  if @is_over() { return :stop }
   frame = @pacer.begin_drawing() else return :wait(forever)
   :work(@lend(frame))
 }
@@ -173,7 +187,7 @@ internal fn SwapChain.finish_drawing(edit self, take lease: Lease<B>) uses Clock
 // Exchanges the buffer on the screen for a new one, in the same step as the pacer releases it.
 internal fn SwapChain.flip(edit self, edit on_screen: Lease<B>?) -> Turn<Displayed>
     uses Clock, tasks {
-  if @is_closed { return :stop }
+  if @is_over() { return :stop }
   now = @now()
   outcome = @pacer.refresh(now)
   if outcome is not :not_due { @wake(:simulation) }
@@ -181,6 +195,10 @@ internal fn SwapChain.flip(edit self, edit on_screen: Lease<B>?) -> Turn<Display
   if on_screen.take() is some(replaced) { @put_back(replaced) }
   on_screen = @lend(displayed.frame)
   :work(displayed)
+}
+
+fn SwapChain.is_over(self) -> Bool {
+  @is_closed or @runners.any(runner => runner?.unit.has_ended() else false)
 }
 
 fn SwapChain.lend(edit self, frame: Frame) -> Lease<B> {
