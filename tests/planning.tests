@@ -138,6 +138,9 @@ test "every start is planned as the slow model plans it" (seed: u32) {
 
   var model = Model { pacer: Pacer(settings), settings }
   longest_wait = rng.between(2, 15)
+
+  // A GPU that's kept busy seldom finishes a drawing before it has been handed the next.
+  is_busy = each(false, true)
   for _ in 0..1000 {
     now = model.now
     match Step.all[rng.below(Step.all.size)] {
@@ -155,6 +158,10 @@ test "every start is planned as the slow model plans it" (seed: u32) {
         model.had_company.push(model.drawn_at.size < model.had_company.size)
       }
       :finish_drawing => if model.drawn_at.size < model.had_company.size {
+        if is_busy and model.drawn_at.size + 1 == model.had_company.size and rng.below(4) > 0 {
+          continue
+        }
+
         model.finish_drawing()
         model.pacer.signal_drawn(model.drawn_at.size, now)
       }
