@@ -11,7 +11,6 @@
 
 pub module
 
-import arrays
 import tasks { EndWake, Notify, UnitId }
 import ./framepace { Count, Displayed, Extent, Fences, Frame, Pacer, Report, Settings }
 
@@ -35,7 +34,7 @@ type Lease<B: Owned> { frame: Frame, buffer: B }
 
 // The unit of work that runs a stage. A panic or a limit would stop it before it could close the
 // chain, so its end wakes the other stages, and they look for that.
-type Runner { unit: UnitId, end_wakes: [EndWake; 3] }
+type Runner { unit: UnitId, end_wakes: List<EndWake> }
 
 pub port type SwapChain<B: Owned> {
   pacer: Pacer,
@@ -143,7 +142,7 @@ pub fn SwapChain.close(edit self) uses tasks {
 
 internal fn SwapChain.join(edit self, stage: Stage) -> Notify? uses tasks {
   if @runners[Int(stage)] is not none { return none }
-  end_wakes = arrays.map(@wakeups, wakeup => wakeup.wake_one_at_end())
+  end_wakes = @wakeups.map(wakeup => wakeup.wake_one_at_end())
   @runners[Int(stage)] = Runner { unit: tasks.current_unit(), end_wakes }
   @wakeups[Int(stage)]
 }
