@@ -38,6 +38,26 @@ test "a first frame that loads the scene doesn't hold up the second" {
   expect stage.shown.last()?.delay() == 6ms
 }
 
+test "two slow first frames don't hold up the third" {
+  var stage = Rehearsal(Settings { mode: each(Mode.all) })
+  stage.run(10s, frame => work(if frame.number <= 2 { 2s } else { 2ms }, 3ms))
+  expect stage.missed_at.filter(at => at > 4010ms) == []
+  expect stage.shown.any(shown => shown.frame.number == 3 and shown.at <= 4140ms)
+}
+
+test "allocating each buffer doesn't hold up the frames that follow" {
+  (buffers, allocated_by) = each((3, 610ms), (5, 1020ms))
+  var stage = Rehearsal(Settings { mode: each(Mode.all), buffers })
+  stage.run(10s, frame => work(if frame.needs_allocation { 202ms } else { 2ms }, 3ms))
+  expect stage.missed_at.filter(at => at > allocated_by) == []
+}
+
+test "a slow first drawing in each buffer doesn't hold up the frames that follow" {
+  var stage = Rehearsal(Settings { mode: each(Mode.all) })
+  stage.run(10s, frame => work(2ms, if frame.number <= 3 { 300ms } else { 3ms }))
+  expect stage.missed_at.filter(at => at > 910ms) == []
+}
+
 test "one late frame costs one refresh, and then the delay is what it was" {
   mode = each(Mode.all)
   var stage = Rehearsal(every_10ms(mode))
