@@ -630,6 +630,20 @@ fn Pacer.first_reachable_refresh(self, start: Duration) -> Duration {
   @due_refresh_from(earliest)
 }
 
+// Until a stage has been timed more often than there are buffers, a frame is aimed at the same
+// refresh whatever those times were.
+internal proof fn first_times_rule_out_nothing(pacer: Pacer, other: History, start: Duration) {
+  spec aim = pacer.first_reachable_refresh(start)
+
+  claim if 1 <= pacer.fences().simulated <= pacer.settings.buffers {
+    Pacer { ..pacer, simulation_times: other }.first_reachable_refresh(start) == aim
+  }
+
+  claim if 1 <= pacer.fences().drawn <= pacer.settings.buffers {
+    Pacer { ..pacer, drawing_times: other }.first_reachable_refresh(start) == aim
+  }
+}
+
 // How long before its refresh a frame starts.
 //
 // The rate can't recover with two frames in flight. A margin of over a period may always keep that

@@ -89,6 +89,40 @@ test "once a stall is over, the picture doesn't freeze again" (seed: u32) {
   expect stage.missed_at.all(at => at < resumed or not stage.missed_at.has(at + 10ms))
 }
 
+test "once a slow start of up to a frame for each buffer is over, the picture doesn't freeze" (
+  seed: u32,
+) {
+  var rng = random.new(seed)
+  buffers = rng.between(2, 6)
+  var stage = Rehearsal(Settings {
+    period: 10ms,
+    buffers,
+    mode: each(Mode.all),
+    history: each(1, 2, rng.between(3, 8), 60),
+    rate: RateRules { max_interval: rng.between(1, 4) },
+  })
+
+  // README.md gives the limit for slow drawings that are out together.
+  (simulates_slowly, draws_slowly) = each((true, false), (false, true), (true, true))
+  if not draws_slowly { stage.gpu = Gpu.all[rng.below(Gpu.all.size)] }
+  usual = work(100us * rng.below(45), 100us * rng.below(45))
+  slow = List.filled_by(
+    rng.between(1, buffers),
+    _ => work(
+      if simulates_slowly { 1ms * rng.between(10, 400) } else { usual.simulate },
+      if draws_slowly { 1ms * rng.between(10, 400) } else { usual.draw },
+    ),
+  )
+
+  stage.run(800ms * (slow.size + 1), frame => slow.get(frame.number - 1) else usual)
+  expect stage.pacer.displayed() > slow.size
+  resumed = stage.shown.first_where(shown => shown.frame.number >= slow.size)?.at else 0s
+
+  // A stage that hasn't been measured may be misjudged by one refresh, and so may one that
+  // overlaps.
+  expect stage.missed_at.count(at => at > resumed) <= 1 + Int(stage.gpu == :overlapping)
+}
+
 test "a backlog drains after a long hitch, however many buffers it filled" {
   full_rate = RateRules { max_interval: 1 }
   var stage = Rehearsal(Settings { ..every_10ms(each(Mode.all)), buffers: 8, rate: full_rate })
