@@ -11,6 +11,7 @@ None.
 5. The rate recovers only after the configured run of frames with time to spare.
 6. Work starts as late as seems safe: steady work that fits the rate misses no refresh, and trails the camera by no more than its own time and the margin.
 7. The report tells the truth: every due refresh is counted once, as shown or as missed.
+8. A stage's times rule out no refresh until it has been timed more often than there are buffers, whatever `history` is.
 
 ## Other rules
 - A miss is a due refresh that gets no new picture, even if the program was just idle. A late frame isn't a second miss, and nothing is missed before the first picture.
@@ -24,6 +25,6 @@ None.
 - A stage is predicted to take as long as its slowest recent frame, including its thread's time to wake. The simulation's time to wake from a wait for a buffer isn't measured, and nor is the display's, so the margin has to cover those. A full history forgives its one slowest sample, unless that's the latest.
 - The pacer isn't told whether the GPU queues drawings or overlaps them. If several were out, a drawing counts from when the one before it finished, but as no quicker than the faster of the last two that had nothing ahead of them, if it was out for that long. If none has been drawn alone for `history` + `buffers` frames, a late one counts for all the time that it was out, and as one of those two. One that finishes exactly at its refresh isn't late. So after two hitches in a row, or while it's overloaded, a GPU that only queues may be charged too much, and starts early, until a frame is drawn alone. That never comes if its drawings take exactly a frame's time.
 - An unmeasured stage is assumed to take a whole period, so the first picture is meant for the second refresh.
-- A frame is aimed past a refresh only if even the fastest recent times couldn't meet it, or an earlier frame needs it. One time alone may be a stall, so it takes two to rule a refresh out, and a `history` of 1 counts as 2. If all the remembered times are slow, as when the first two frames both stall, the next frame is aimed that far ahead too, and waits for its refresh. Each frame is meant for a later refresh than the one before.
+- A frame is aimed past a refresh only if even the fastest recent times couldn't meet it, or an earlier frame needs it. One time alone may be a stall, so a `history` of 1 counts as 2 for this. Once a stage's times count, if all those that are remembered are slow, the next frame is aimed that far ahead too, and waits for its refresh. Each frame is meant for a later refresh than the one before.
 - A resize keeps the history, so predictions follow the new size as they follow any change of load.
 - Closing the chain doesn't show the frames in flight, and a closed chain can't be reopened.

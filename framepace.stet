@@ -615,8 +615,9 @@ fn Pacer.frame_to_show(self, at: Duration) -> Size? {
 // The refresh to aim the next frame at. This hopes for the best and `lead` fears the worst, so a
 // few slow frames make work start sooner, but never make it give up a refresh that it might meet.
 fn Pacer.first_reachable_refresh(self, start: Duration) -> Duration {
-  simulated_at = start + @simulation_times.fastest()
-  var earliest = max(max(simulated_at, @drawing_free_at(start)) + @drawing_times.fastest(), @now)
+  simulated_at = start + @hoped_for(@simulation_times, timed: @chain.simulated)
+  drawing = @hoped_for(@drawing_times, timed: @chain.drawn)
+  var earliest = max(max(simulated_at, @drawing_free_at(start, drawing)) + drawing, @now)
   if @last_show_at >= @next_refresh {
     earliest = max(earliest, @due_refresh_from(@last_show_at) + @frame_time())
   }
@@ -628,6 +629,14 @@ fn Pacer.first_reachable_refresh(self, start: Duration) -> Duration {
   }
 
   @due_refresh_from(earliest)
+}
+
+// The least time that it's reasonable to hope for, from a stage that has been timed so many times.
+//
+// A frame is never shown before the refresh that it's aimed at, so if this is too long, the picture
+// freezes. The first frame in each buffer has to allocate it, and so those times rule out nothing.
+fn Pacer.hoped_for(self, times: History, timed: Size) -> Duration {
+  if 1 <= timed <= @chain.buffers { 0s } else { times.fastest() }
 }
 
 // Until a stage has been timed more often than there are buffers, a frame is aimed at the same
@@ -654,11 +663,11 @@ fn Pacer.lead(self) -> Duration {
   @simulation_times.safe() + @drawing_times.safe() + margin
 }
 
-// The soonest that drawing could finish the frames that are already simulated.
-fn Pacer.drawing_free_at(self, now: Duration) -> Duration {
+// The soonest that drawing could finish the frames that are already simulated, if each takes
+// `fastest`.
+fn Pacer.drawing_free_at(self, now: Duration, fastest: Duration) -> Duration {
   waiting = @chain.simulated - @chain.drawn
   if waiting == 0 { return now }
-  fastest = @drawing_times.fastest()
   max(now, @drawing_since(@chain.drawn + 1) + fastest) + fastest * (waiting - 1)
 }
 

@@ -51,7 +51,8 @@ spec fn History.recent(self) -> [Duration] {
   if @is_full { @ring[@next..] + @ring[..@next] } else { @ring[..@next] }
 }
 
-// `guess` is the prediction until there's a sample. At least two are kept, for `fastest`.
+// `guess` is the prediction until there's a sample. At least two are kept, so that one stall can't
+// become the fastest.
 pub fn History.new(length: HistoryLength, guess: Duration) -> History {
   require guess >= 0s
   claim result.recent().is_empty() and result.ring.size == max(length, 2) and result.latest == guess
@@ -85,18 +86,15 @@ pub fn History.record(edit self, time: Duration) {
   if @next == 0 { @is_full = true }
 }
 
-// The least time that it's reasonable to hope for.
-//
-// A frame is never shown before the refresh that it's aimed at, so if this is too long, the picture
-// freezes. A lone sample may be a stall, and so it rules out nothing.
+// The least of the remembered times, or the guess if there are none.
 pub fn History.fastest(self) -> Duration {
-  claim match @samples().size {
-    0 => result == @latest
-    1 => result == 0s
-    else => @samples().has(result) and every sample in @samples() { result <= sample }
+  claim if @samples().is_empty() {
+    result == @latest
+  } else {
+    @samples().has(result) and every sample in @samples() { result <= sample }
   }
 
-  if @next == 1 and not @is_full { 0s } else { @extremes.fastest }
+  @extremes.fastest
 }
 
 // The time to allow for.

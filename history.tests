@@ -28,7 +28,7 @@ test "it agrees with sorting the last few samples" (samples: List<Millis>) {
     recent = times[..at + 1].last_items(length).sorted()
     forgiven = if recent.size == length { 1 } else { 0 }
     fastest = times[..at + 1].last_items(max(length, 2)).sorted()[0]
-    expect history.fastest() == if at == 0 { 0s } else { fastest }
+    expect history.fastest() == fastest
     expect history.safe() == (recent.first_items(recent.size - forgiven).list() + [time]).max()
   }
 }

@@ -29,16 +29,23 @@ test "a frame is aimed past every drawing that's ahead of it" {
   var pacer = Pacer(Settings { ..full_rate(:newest_only), margin: 1s })
   (out, is_handed_over) = (each(1..=5), each(false, true))
 
-  // The first two frames show that simulating takes no time, and that drawing takes 30 ms.
-  for number in 1..=out + 2 {
-    expect pacer.try_start(0s) is :go(_)
-    pacer.signal_simulated(number, 0s)
-    if number <= 2 or is_handed_over { _ = pacer.begin_drawing() }
+  // Nine frames, one more than there are buffers, show that simulating takes no time, and that
+  // drawing takes 30 ms.
+  for number in 1..=9 {
+    expect pacer.try_start(30ms * (number - 1)) is :go(_)
+    pacer.signal_simulated(number, 30ms * (number - 1))
+    _ = pacer.begin_drawing()
+    pacer.signal_drawn(number, 30ms * number)
+    expect pacer.refresh(30ms * number) is :shown(_)
   }
 
-  pacer.signal_drawn(1, 30ms)
-  pacer.signal_drawn(2, 60ms)
-  expect pacer.try_start(200ms) is :go(frame) and frame.show_at == 200ms + 30ms * out
+  for number in 10..10 + out {
+    expect pacer.try_start(270ms) is :go(_)
+    pacer.signal_simulated(number, 270ms)
+    if is_handed_over { _ = pacer.begin_drawing() }
+  }
+
+  expect pacer.try_start(500ms) is :go(frame) and frame.show_at == 500ms + 30ms * out
 }
 
 test "a drawing isn't charged for its wait behind the others" {

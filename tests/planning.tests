@@ -22,7 +22,7 @@ type Model {
 }
 
 fn Model.hoped_for(self, times: [Duration]) -> Duration {
-  if times.size == 1 { return 0s }
+  if not times.is_empty() and times.size <= @settings.buffers { return 0s }
   times.last_items(max(@settings.history, 2)).min() else @settings.period
 }
 
