@@ -382,6 +382,7 @@ pub fn Pacer.refresh(edit self, now: Duration) -> Refresh {
       and @rate.miss_run == if @completes_run(old self) { 0 } else { @run_after(old self) }
   }
 
+  claim if result == :missed { @rate.good_frames == 0 }
   claim @rate.miss_run <= @run_after(old self)
   claim if @interval() > (old self).interval() { @completes_run(old self) }
 
@@ -398,17 +399,26 @@ pub fn Pacer.refresh(edit self, now: Duration) -> Refresh {
     result is :shown(_) and old @rate.spare_run + 1 == @settings.rate.spare_frames_to_recover
   }
 
-  // A frame that fits its rate ends a run of misses. Each one with time to spare adds to the run
-  // toward recovery, and any other ends it. A whole run waits until at most one frame is in flight.
+  // A run of misses ends once enough frames that fit the rate have been shown since the latest
+  // miss. This frame comes after any misses that were slept through.
+  claim if result is :shown(shown) and @settings.is_in_range() {
+    before = old self
+    earlier = if @report.missed > before.report.missed { 0 } else { before.rate.good_frames }
+    good_frames = earlier + Int(before.fits_rate(shown.frame.number, shown.at))
+    ends_run = @completes_run(before) or good_frames == @settings.rate.good_frames_to_end_run
+    @rate.miss_run == (if ends_run { 0 } else { @run_after(before) })
+      and @rate.good_frames == (if @rate.miss_run == 0 { 0 } else { good_frames })
+  }
+
+  // Each frame with time to spare adds to the run toward recovery, and any other ends it. A whole
+  // run waits until at most one frame is in flight.
   claim if result is :shown(shown) and @settings.is_in_range() {
     before = old self
     is_spare =
       @report.missed == before.report.missed and before.has_time_to_spare(shown.frame.number)
     is_last = before.rate.spare_run + 1 == @settings.rate.spare_frames_to_recover
     recovers = is_spare and is_last and @chain.started <= shown.frame.number + 1
-    ends_run = @completes_run(before) or before.fits_rate(shown.frame.number, shown.at)
-    @rate.miss_run == (if ends_run { 0 } else { @run_after(before) })
-      and @rate.spare_run
+    @rate.spare_run
         == (if is_spare and not recovers { before.rate.spare_run + Int(not is_last) } else { 0 })
       and (if recovers {
         @interval() == before.interval() - 1

@@ -5,7 +5,9 @@ pub type Count = Int where it >= 1
 pub data RateRules {
   // The rate drops one step after a run of this many missed refreshes.
   misses_to_drop: Count = 3,
-  // It recovers one step after this many frames in a row with time to spare.
+  // A run of misses ends once this many frames that fit the rate have been shown since the latest.
+  good_frames_to_end_run: Count = 6,
+  // The rate recovers one step after this many frames in a row with time to spare.
   spare_frames_to_recover: Count = 60,
   // The slowest rate is one frame for this many refreshes. With 1, the rate never drops.
   max_interval: Count = 4,
@@ -21,10 +23,13 @@ pub type Rate {
   pub readonly rules: RateRules,
   pub readonly interval: Count = 1,
   pub readonly miss_run: Int = 0,
+  // The frames that have fit the rate since the latest miss, while its run goes on.
+  pub readonly good_frames: Int = 0,
   pub readonly spare_run: Int = 0,
 }
   claim @interval <= @rules.max_interval
   claim 0 <= @miss_run < @rules.misses_to_drop and 0 <= @spare_run < @rules.spare_frames_to_recover
+  claim 0 <= @good_frames < @rules.good_frames_to_end_run and (@miss_run > 0 or @good_frames == 0)
   claim every method { @rules == old @rules }
 
 pub fn Rate.new(rules: RateRules) -> Rate { Rate { rules } }
@@ -36,8 +41,9 @@ pub fn Rate.record_misses(edit self, count: Count) {
 
   claim @interval == min(old @interval + Int(completes_run), @rules.max_interval)
   claim @miss_run == if completes_run { 0 } else { old @miss_run + count }
-  claim @spare_run == 0
+  claim @good_frames == 0 and @spare_run == 0
 
+  @good_frames = 0
   @spare_run = 0
   if count < @rules.misses_to_drop - @miss_run {
     @miss_run += count
@@ -54,15 +60,24 @@ pub fn Rate.is_nearly_recovered(self) -> Bool { @spare_run + 1 == @rules.spare_f
 pub fn Rate.record_frame(edit self, effort: Effort, may_recover: Bool = true) {
   spec is_last = old @spare_run + 1 == (old @rules).spare_frames_to_recover
   spec completes_run = effort == :spare and is_last and may_recover
+  spec good_frames = old @good_frames + Int(effort != :strained)
+  spec ends_misses = good_frames == (old @rules).good_frames_to_end_run
 
   claim @interval == max(old @interval - Int(completes_run), 1)
   claim @spare_run
     == if effort == :spare and not completes_run { old @spare_run + Int(not is_last) } else { 0 }
-  claim @miss_run == if effort == :strained { old @miss_run } else { 0 }
+  claim @miss_run == if ends_misses { 0 } else { old @miss_run }
+  claim @good_frames == if @miss_run == 0 { 0 } else { good_frames }
 
-  // Work that's a little too slow misses only every few refreshes. If the frames in between ended
-  // the run, it would stutter forever.
-  if effort != :strained { @miss_run = 0 }
+  // Work that's a little too slow, or too slow every few frames, doesn't miss twice in a row. If
+  // any frame in between ended the run, it would stutter forever.
+  if effort != :strained and @miss_run > 0 {
+    @good_frames += 1
+    if @good_frames == @rules.good_frames_to_end_run {
+      @miss_run = 0
+      @good_frames = 0
+    }
+  }
 
   if effort != :spare {
     @spare_run = 0

@@ -1,6 +1,12 @@
 // Plays one event for each letter, and returns the interval after each.
-fn intervals(events: Str) -> Text {
-  var rate = Rate(RateRules { misses_to_drop: 3, spare_frames_to_recover: 4, max_interval: 3 })
+fn intervals(events: Str, good_frames_to_end_run: Count = 3) -> Text {
+  var rate = Rate(RateRules {
+    misses_to_drop: 3,
+    good_frames_to_end_run,
+    spare_frames_to_recover: 4,
+    max_interval: 3,
+  })
+
   var out = ""
   for event in events.chars {
     match event {
@@ -23,10 +29,25 @@ test "each run of misses lowers the rate one step, as far as the slowest" {
   expect intervals("XXX") == "233"
 }
 
-test "a frame that fits ends a run of misses, and a strained one doesn't" {
-  expect intervals("xx.xxsxx") == "11111111"
-  expect intervals("x!!x!x") == "111112"
-  expect intervals("!!!!!!") == "111111"
+test "with the setting at 1, a frame that fits ends a run of misses, and a strained one doesn't" {
+  expect intervals("xx.xxsxx", good_frames_to_end_run: 1) == "11111111"
+  expect intervals("x!!x!x", good_frames_to_end_run: 1) == "111112"
+  expect intervals("!!!!!!", good_frames_to_end_run: 1) == "111111"
+}
+
+test "a run of misses ends only after enough frames that fit, and each miss begins that count again" {
+  expect intervals("xx.s.xx") == "1111111"
+  expect intervals("x..x..x") == "1111112"
+}
+
+test "a strained frame neither adds to the count of frames that fit, nor resets it" {
+  expect intervals("xx.!.!x") == "1111112"
+  expect intervals("xx.!.!.x") == "11111111"
+}
+
+test "a drop begins a new run of misses, and a recovery doesn't" {
+  expect intervals("x.x.x.x.x.x") == "11112222223"
+  expect intervals("Xxxssssx", good_frames_to_end_run: 5) == "22222212"
 }
 
 test "each step of recovery needs its own unbroken run of spare frames" {

@@ -77,10 +77,15 @@ test "a backlog of overlapping drawings drains" {
 // turn. Every other refresh was then missed for good.
 test "one hitch doesn't leave overlapping drawings stuttering" {
   (simulate, hitch) = (each(2ms, 3ms, 5ms), each(12ms, 15ms, 25ms))
-  var stage = rehearse(Settings { period: 10ms }, :overlapping)
+  rate = RateRules { good_frames_to_end_run: each(1, 6) }
+  var stage = rehearse(Settings { period: 10ms, rate }, :overlapping)
   stage.run(3s, frame => work(simulate, if frame.number == 100 { hitch } else { 9ms }))
   expect stage.missed_at.all(at => 1s < at < 1100ms)
-  expect stage.shown_since(2s).map(shown => shown.delay()) == List.filled(100, simulate + 10ms)
+
+  // The longest hitch costs three refreshes close together, and 9 ms leaves no time to spare.
+  interval = if hitch == 25ms and rate.good_frames_to_end_run == 6 { 2 } else { 1 }
+  expect stage.shown_since(2s).map(shown => shown.delay())
+    == List.filled(100 / interval, simulate + 10ms)
 }
 
 test "overlapping doesn't hide that drawing is too slow for the rate" {

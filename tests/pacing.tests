@@ -179,6 +179,7 @@ test "the rules hold, and pictures keep coming, under any load" (seed: u32) {
     history: rng.between(1, 10),
     rate: RateRules {
       misses_to_drop: rng.between(1, 4),
+      good_frames_to_end_run: rng.between(1, 8),
       spare_frames_to_recover: rng.between(1, 6),
       max_interval: rng.between(1, 4),
     },
@@ -218,6 +219,7 @@ test "after any trouble, light work gets back the full rate and its own delay" (
     history: rng.between(1, 10),
     rate: RateRules {
       misses_to_drop: rng.between(1, 4),
+      good_frames_to_end_run: rng.between(1, 8),
       spare_frames_to_recover: rng.between(1, 6),
       max_interval: rng.between(1, 4),
     },

@@ -33,6 +33,50 @@ test "misses that are far apart never lower the rate" {
   expect stage.missed_at.size == 9 and stage.pacer.interval() == 1
 }
 
+test "every third drawing being too slow halves the rate, unless queueing hides it" {
+  (mode, misses, interval) = each((Mode.newest_only, 3, 2), (Mode.queued, 2, 1))
+  var stage = Rehearsal(Settings { mode })
+  stage.run(1m, frame => work(2ms, if frame.number % 3 == 0 { 30ms } else { 8ms }))
+  expect stage.missed_at.size == misses and stage.pacer.interval() == interval
+}
+
+fn after_alternating_drawings(rate: RateRules) -> Rehearsal {
+  var stage = Rehearsal(Settings { buffers: 2, mode: each(Mode.all), rate })
+  stage.run(1m, frame => work(2ms, if frame.number % 2 == 0 { 25ms } else { 3ms }))
+  stage
+}
+
+test "every other drawing being too slow halves the rate" {
+  stage = after_alternating_drawings(RateRules {})
+  expect stage.missed_at.size == 3 and stage.pacer.interval() == 2
+}
+
+test "every other drawing being too slow keeps the rate, if one good frame ends a run" {
+  stage = after_alternating_drawings(RateRules { good_frames_to_end_run: 1 })
+  expect (stage.missed_at.size, stage.shown.size, stage.pacer.interval()) == (1200, 2398, 1)
+}
+
+fn after_slow_drawings(one_in: Int) -> Rehearsal {
+  var stage = Rehearsal(Settings { period: 10ms, buffers: 2, mode: each(Mode.all) })
+  stage.run(10s, frame => work(2ms, if frame.number % one_in == 0 { 12ms } else { 3ms }))
+  stage
+}
+
+test "misses with five fitting frames between them are a run" {
+  stage = after_slow_drawings(one_in: 6)
+  expect stage.missed_at == [70ms, 140ms, 210ms] and stage.pacer.interval() == 2
+
+  // The new rate begins after the next due refresh.
+  expect stage.shown_since(190ms).map(shown => shown.at).first_items(4)
+    == [190ms, 200ms, 220ms, 240ms]
+}
+
+test "misses with six fitting frames between them aren't a run" {
+  stage = after_slow_drawings(one_in: 7)
+  expect stage.missed_at == List.filled_by(124, at => 80ms * (at + 1))
+  expect stage.shown.size + stage.missed_at.size == 998 and stage.pacer.interval() == 1
+}
+
 test "three misses that are 25 s apart don't halve the rate of work that only just fits" {
   var stage = Rehearsal(Settings { buffers: 2, mode: each(Mode.all) })
   stage.run(80s, frame => work(6ms, if frame.number % 1500 == 0 { 12ms } else { 10ms }))
@@ -177,6 +221,32 @@ test "misses that are slept through lower the rate, even if one spare frame woul
     sleep_through(edit stage, 3)
     expect stage.pacer.interval() == interval
   }
+}
+
+test "the frame that's shown as the display wakes is the first toward ending the run" {
+  var stage = Rehearsal(every_10ms(each(Mode.all)))
+  stage.run(101ms, _ => work(1ms, 1ms))
+  (between, interval) = each((5, 2), (6, 1))
+  for _ in 0..3 {
+    shown = stage.shown.size
+    sleep_through(edit stage, 1)
+    while stage.shown.size < shown + between { stage.run(10ms, _ => work(1ms, 1ms)) }
+  }
+
+  expect stage.missed_at.size == 3 and stage.pacer.interval() == interval
+}
+
+test "a display that's too slow for the rate lowers it, again after each recovery" {
+  var stage = Rehearsal(Settings { mode: each(Mode.all) })
+  var intervals: List<Int> = [1]
+  while stage.now < 5s {
+    shown = stage.shown.size
+    stage.run(1ms, _ => work(2ms, 3ms))
+    if stage.shown.size > shown { stage.display_wakes_at = stage.now + 25ms }
+    if intervals.last() != stage.pacer.interval() { intervals.push(stage.pacer.interval()) }
+  }
+
+  expect intervals == [1, 2, 1, 2, 1, 2]
 }
 
 test "one miss that's slept through starts the run toward recovery again" {
