@@ -5,14 +5,22 @@ import ./rate { Count, Effort, Rate, RateRules }
 // A frame also says whether the rate may recover with it.
 pub type Event = misses(Count) | frame(Effort, Bool)
 
-// The misses since the last frame that fit its rate.
-spec fn miss_run(events: [Event]) -> Int {
+// The interval on each side of an event.
+pub data Change { before: Count, after: Count }
+
+spec fn fitting_since_miss(events: [Event]) -> Int {
+  :frame(effort, _) = events.last() else return 0
+  fitting_since_miss(events[..events.size - 1]) + Int(effort != :strained)
+}
+
+// The misses in the run that the last event leaves or completes. A new run begins after a whole
+// one, and after enough frames that fit.
+spec fn miss_run(rules: RateRules, events: [Event]) -> Int {
   last = events.last() else return 0
-  match last {
-    :misses(count) => miss_run(events[..events.size - 1]) + count
-    :frame(:strained, _) => miss_run(events[..events.size - 1])
-    :frame(_, _) => 0
-  }
+  if fitting_since_miss(events) >= rules.good_frames_to_end_run { return 0 }
+  earlier = miss_run(rules, events[..events.size - 1])
+  carried = if earlier >= rules.misses_to_drop { 0 } else { earlier }
+  if last is :misses(count) { carried + count } else { carried }
 }
 
 spec fn ends_with_spare_frames(events: [Event], count: Int) -> Bool {
@@ -28,25 +36,33 @@ fn record(edit rate: Rate, event: Event) {
 }
 
 // Returns how the last event changes the interval, whatever came before it.
-pub fn last_change(rules: RateRules, events: [Event]) -> Int {
-  claim -1 <= result <= 1
-  claim if result == 1 { miss_run(events) >= rules.misses_to_drop }
-  claim if result == -1 {
+pub fn last_change(rules: RateRules, events: [Event]) -> Change {
+  claim -1 <= result.after - result.before <= 1
+  claim (result.after > result.before)
+    == (miss_run(rules, events) >= rules.misses_to_drop and result.before < rules.max_interval)
+  claim if result.after < result.before {
     ends_with_spare_frames(events, rules.spare_frames_to_recover)
   }
 
-  var rate = Rate(rules), change = 0
+  var rate = Rate(rules), before = rate.interval
   for at, event in events {
-    invariant rate.miss_run <= miss_run(events[..at])
+    invariant rate.miss_run
+      == if miss_run(rules, events[..at]) < rules.misses_to_drop {
+        miss_run(rules, events[..at])
+      } else {
+        0
+      }
+
+    invariant if rate.miss_run > 0 { rate.good_frames == fitting_since_miss(events[..at]) }
     invariant ends_with_spare_frames(events[..at], rate.spare_run)
-    invariant if change == 1 { miss_run(events[..at]) >= rules.misses_to_drop }
+    invariant (rate.interval > before)
+      == (miss_run(rules, events[..at]) >= rules.misses_to_drop and before < rules.max_interval)
 
     before = rate.interval
     record(edit rate, event)
-    change = rate.interval - before
   }
 
-  change
+  Change { before, after: rate.interval }
 }
 
 // From any state, the configured number of misses in a row lowers the rate, if it can go lower.
@@ -64,6 +80,29 @@ pub fn miss_in_a_row(edit rate: Rate) {
 
     rate.record_misses(1)
   }
+}
+
+// From any state, stutter can't go on for good above the slowest rate. If too few frames follow
+// each miss, however light they are, the rate drops within the configured number of misses.
+pub fn stutter(edit rate: Rate, gaps: [List<Effort>]) -> Bool {
+  proved require gaps.size >= rate.rules.misses_to_drop
+  proved require every gap in gaps { gap.size < rate.rules.good_frames_to_end_run }
+  claim result
+
+  for done, gap in gaps {
+    invariant rate.miss_run >= done
+
+    before = rate.interval
+    rate.record_misses(1)
+    if rate.interval > before or before == rate.rules.max_interval { return true }
+    for at, effort in gap {
+      invariant rate.miss_run > done and rate.good_frames <= at
+
+      rate.record_frame(effort)
+    }
+  }
+
+  false
 }
 
 // From any state, the configured number of spare frames in a row raises the rate, if it can go
