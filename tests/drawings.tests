@@ -56,6 +56,14 @@ test "a drawing isn't charged for its wait behind the others" {
   expect stage.missed_at.all(at => at < 290ms)
 }
 
+test "a drawing that finishes exactly at its refresh isn't late, or charged for its wait" {
+  var stage = rehearse(Settings { period: 10ms, mode: each(Mode.all), history: 8 }, :queueing)
+  stage.run(1s, frame => work(2ms, if frame.number == 10 { 11ms } else { 10ms }))
+  expect stage.missed_at == []
+  frame = stage.shown.first_where(shown => shown.frame.number == 24)?.frame
+  expect frame?.started_at == 237ms and frame?.show_at == 250ms
+}
+
 test "around one hitch, handing frames to a queue early changes nothing" (seed: u32) {
   settings = Settings { ..full_rate(each(Mode.all)), rate: RateRules { max_interval: each(1, 4) } }
   var rng = random.new(seed)
