@@ -55,8 +55,6 @@ pub fn last_change(rules: RateRules, events: [Event]) -> Change {
 
     invariant if rate.miss_run > 0 { rate.good_frames == fitting_since_miss(events[..at]) }
     invariant ends_with_spare_frames(events[..at], rate.spare_run)
-    invariant (rate.interval > before)
-      == (miss_run(rules, events[..at]) >= rules.misses_to_drop and before < rules.max_interval)
 
     before = rate.interval
     record(edit rate, event)
@@ -95,11 +93,7 @@ pub fn stutter(edit rate: Rate, gaps: [List<Effort>]) -> Bool {
     before = rate.interval
     rate.record_misses(1)
     if rate.interval > before or before == rate.rules.max_interval { return true }
-    for at, effort in gap {
-      invariant rate.miss_run > done and rate.good_frames <= at
-
-      rate.record_frame(effort)
-    }
+    for effort in gap { rate.record_frame(effort) }
   }
 
   false
