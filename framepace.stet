@@ -390,7 +390,11 @@ pub fn Pacer.refresh(edit self, now: Duration) -> Refresh {
   claim if @report.missed > old @report.missed {
     @rate.spare_run == 0
       and @interval()
-        == min((old self).interval() + Int(@completes_run(old self)), @settings.rate.max_interval)
+        == if @completes_run(old self) {
+          (old @rate).slower_interval()
+        } else {
+          (old self).interval()
+        }
   }
 
   // The rate rises only with a frame that completes a run with time to spare.
@@ -421,7 +425,7 @@ pub fn Pacer.refresh(edit self, now: Duration) -> Refresh {
     @rate.spare_run
         == (if is_spare and not recovers { before.rate.spare_run + Int(not is_last) } else { 0 })
       and (if recovers {
-        @interval() == before.interval() - 1
+        @interval() == before.rate.faster_interval()
       } else {
         @interval() >= before.interval()
       })
@@ -565,7 +569,7 @@ spec fn Pacer.has_time_to_spare(self, number: Int) -> Bool {
       max(cost.simulation, @simulation_times.safe()),
       max(cost.drawing, @drawing_times.safe()),
       @settings.margin,
-      @settings.period.micros() * (@interval() - 1) * (100 - @settings.spare_percent) / 100,
+      @settings.period.micros() * @rate.faster_interval() * (100 - @settings.spare_percent) / 100,
     )
 }
 
@@ -596,7 +600,7 @@ fn Pacer.is_spare(self, cost: Cost) -> Bool {
     drawing: max(cost.drawing, @drawing_times.safe()),
   }
 
-  faster = @frame_time() - @settings.period
+  faster = @settings.period * @rate.faster_interval()
   @fits(feared, @settings.margin, faster * (100 - @settings.spare_percent) / 100)
 }
 

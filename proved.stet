@@ -37,7 +37,8 @@ fn record(edit rate: Rate, event: Event) {
 
 // Returns how the last event changes the interval, whatever came before it.
 pub fn last_change(rules: RateRules, events: [Event]) -> Change {
-  claim -1 <= result.after - result.before <= 1
+  claim result.after == result.before
+    or rules.is_one_step(min(result.before, result.after), max(result.before, result.after))
   claim (result.after > result.before)
     == (miss_run(rules, events) >= rules.misses_to_drop and result.before < rules.max_interval)
   claim if result.after < result.before {
@@ -65,14 +66,14 @@ pub fn last_change(rules: RateRules, events: [Event]) -> Change {
 
 // From any state, the configured number of misses in a row lowers the rate, if it can go lower.
 pub fn miss_in_a_row(edit rate: Rate) {
-  claim rate.interval == min(old rate.interval + 1, rate.rules.max_interval)
+  claim rate.interval == (old rate).slower_interval()
 
   spec start = rate
   for done in 0..rate.rules.misses_to_drop {
     invariant if start.miss_run + done < start.rules.misses_to_drop {
       rate.interval == start.interval and rate.miss_run == start.miss_run + done
     } else {
-      rate.interval == min(start.interval + 1, start.rules.max_interval)
+      rate.interval == start.slower_interval()
         and rate.miss_run == start.miss_run + done - start.rules.misses_to_drop
     }
 
@@ -102,14 +103,14 @@ pub fn stutter(edit rate: Rate, gaps: [List<Effort>]) -> Bool {
 // From any state, the configured number of spare frames in a row raises the rate, if it can go
 // higher.
 pub fn spare_in_a_row(edit rate: Rate) {
-  claim rate.interval == max(old rate.interval - 1, 1)
+  claim rate.interval == (old rate).faster_interval()
 
   spec start = rate
   for done in 0..rate.rules.spare_frames_to_recover {
     invariant if start.spare_run + done < start.rules.spare_frames_to_recover {
       rate.interval == start.interval and rate.spare_run == start.spare_run + done
     } else {
-      rate.interval == max(start.interval - 1, 1)
+      rate.interval == start.faster_interval()
         and rate.spare_run == start.spare_run + done - start.rules.spare_frames_to_recover
     }
 

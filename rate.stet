@@ -11,6 +11,47 @@ pub data RateRules {
   spare_frames_to_recover: Count = 60,
   // The slowest rate is one frame for this many refreshes. With 1, the rate never drops.
   max_interval: Count = 4,
+  // The refreshes in each of the camera's frames. The only intervals are those that divide this or
+  // are multiples of it, since any other would film as judder.
+  camera_interval: Count = 1,
+} where camera_interval % max_interval == 0 or max_interval % camera_interval == 0
+
+pub spec fn RateRules.films_evenly(self, interval: Int) -> Bool {
+  interval >= 1 and (@camera_interval % interval == 0 or interval % @camera_interval == 0)
+}
+
+// Both intervals film evenly, and none between them does.
+pub spec fn RateRules.is_one_step(self, faster: Int, slower: Int) -> Bool {
+  faster < slower
+    and @films_evenly(faster)
+    and @films_evenly(slower)
+    and every between in faster + 1..slower { not @films_evenly(between) }
+}
+
+// The interval that a drop leads to. The slowest stays as it is.
+pub fn RateRules.slower_than(self, interval: Count) -> Count {
+  proved require @films_evenly(interval) and interval <= @max_interval
+  claim interval <= result <= @max_interval
+  claim if interval < @max_interval { @is_one_step(interval, result) }
+
+  if interval == @max_interval { return interval }
+  if interval >= @camera_interval { return interval + @camera_interval }
+  var slower = interval + 1
+  while @camera_interval % slower != 0 { slower += 1 }
+  slower
+}
+
+// The interval that a recovery leads to. The full rate stays as it is.
+pub fn RateRules.faster_than(self, interval: Count) -> Count {
+  proved require @films_evenly(interval)
+  claim result <= interval
+  claim if interval > 1 { @is_one_step(result, interval) }
+
+  if interval == 1 { return interval }
+  if interval > @camera_interval { return interval - @camera_interval }
+  var faster = interval - 1
+  while @camera_interval % faster != 0 { faster -= 1 }
+  faster
 }
 
 // How a frame that reached the screen compares with the rate.
@@ -27,19 +68,23 @@ pub type Rate {
   pub readonly good_frames: Int = 0,
   pub readonly spare_run: Int = 0,
 }
-  claim @interval <= @rules.max_interval
+  claim @interval <= @rules.max_interval and @rules.films_evenly(@interval)
   claim 0 <= @miss_run < @rules.misses_to_drop and 0 <= @spare_run < @rules.spare_frames_to_recover
   claim 0 <= @good_frames < @rules.good_frames_to_end_run and (@miss_run > 0 or @good_frames == 0)
   claim every method { @rules == old @rules }
 
 pub fn Rate.new(rules: RateRules) -> Rate { Rate { rules } }
 
+pub fn Rate.slower_interval(self) -> Count { @rules.slower_than(@interval) }
+
+pub fn Rate.faster_interval(self) -> Count { @rules.faster_than(@interval) }
+
 // Misses that are reported together lower the rate by one step at most, since they come from a
 // single stall, such as a suspended machine.
 pub fn Rate.record_misses(edit self, count: Count) {
   spec completes_run = old @miss_run + count >= (old @rules).misses_to_drop
 
-  claim @interval == min(old @interval + Int(completes_run), @rules.max_interval)
+  claim @interval == if completes_run { (old self).slower_interval() } else { old @interval }
   claim @miss_run == if completes_run { 0 } else { old @miss_run + count }
   claim @good_frames == 0 and @spare_run == 0
 
@@ -49,7 +94,7 @@ pub fn Rate.record_misses(edit self, count: Count) {
     @miss_run += count
   } else {
     @miss_run = 0
-    if @interval < @rules.max_interval { @interval += 1 }
+    @interval = @rules.slower_than(@interval)
   }
 }
 
@@ -63,7 +108,7 @@ pub fn Rate.record_frame(edit self, effort: Effort, may_recover: Bool = true) {
   spec good_frames = old @good_frames + Int(effort != :strained)
   spec ends_misses = good_frames == (old @rules).good_frames_to_end_run
 
-  claim @interval == max(old @interval - Int(completes_run), 1)
+  claim @interval == if completes_run { (old self).faster_interval() } else { old @interval }
   claim @spare_run
     == if effort == :spare and not completes_run { old @spare_run + Int(not is_last) } else { 0 }
   claim @miss_run == if ends_misses { 0 } else { old @miss_run }
@@ -85,6 +130,6 @@ pub fn Rate.record_frame(edit self, effort: Effort, may_recover: Bool = true) {
     @spare_run += 1
   } else if may_recover {
     @spare_run = 0
-    if @interval > 1 { @interval -= 1 }
+    @interval = @rules.faster_than(@interval)
   }
 }

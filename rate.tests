@@ -54,3 +54,31 @@ test "each step of recovery needs its own unbroken run of spare frames" {
   expect intervals("XXssssssssssss") == "23333222211111"
   expect intervals("Xsss{each("x", "!", ".")}ssss") == "222222221"
 }
+
+type Few = u8 where 1 <= it <= 60
+
+test "drops and recoveries visit every interval that films evenly, and no other" (camera: Few) {
+  camera_interval = Int(camera)
+  even = List
+    .filled_by(camera_interval * 3, at => at + 1)
+    .filter(interval => max(interval, camera_interval) % min(interval, camera_interval) == 0)
+  steps = even[..=each(0..even.size)]
+  var rate = Rate(RateRules {
+    misses_to_drop: 1,
+    spare_frames_to_recover: 1,
+    max_interval: steps[steps.size - 1],
+    camera_interval,
+  })
+
+  for interval in steps {
+    expect rate.interval == interval
+    rate.record_misses(1)
+  }
+
+  for interval in reverse steps {
+    expect rate.interval == interval
+    rate.record_frame(:spare)
+  }
+
+  expect rate.interval == 1
+}

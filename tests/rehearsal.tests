@@ -27,6 +27,8 @@ pub type Rehearsal {
   pub readonly now: Duration = 0s,
   pub readonly shown: List<Displayed> = [],
   pub readonly missed_at: List<Duration> = [],
+  // Each interval that the pacer has had, in order.
+  pub readonly intervals: List<Int> = [1],
   due: Duration,
   alarm: Duration? = none,
   simulating: Job? = none,
@@ -172,6 +174,7 @@ fn Rehearsal.refresh(edit self) {
     }
   }
 
+  if @pacer.interval() != interval { @intervals.push(@pacer.interval()) }
   if @pacer.interval() > interval { expect @missed_at.size > misses }
   if @pacer.interval() < interval { expect outcome is :shown(_) and @missed_at.size == misses }
 }
