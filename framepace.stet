@@ -14,6 +14,7 @@ import ./chain { Chain }
 import ./history { History }
 import ./rate { Effort, Rate }
 import ./report
+import ./schedule { Schedule, end_of_time }
 
 pub type BufferCount = chain.BufferCount
 pub type Count = rate.Count
@@ -77,9 +78,6 @@ pub fn Displayed.delay(self) -> Duration { @at - @frame.started_at }
 // - `shown`: this frame replaces the old picture, whose buffer is released.
 pub type Refresh = not_due | blank | missed | shown(Displayed)
 
-// A Duration stops growing here, after 36,000 years, so some claims only hold before it.
-const end_of_time = 1us * (1 << 60)
-
 // How long a frame spends in each stage.
 data Cost { simulation: Duration = 0s, drawing: Duration = 0s }
 
@@ -105,6 +103,7 @@ pub type Pacer {
   pub readonly report: Report,
   chain: Chain,
   internal readonly rate: Rate,
+  schedule: Schedule,
   slots: List<Slot>,
   simulation_times: History,
   drawing_times: History,
@@ -122,7 +121,9 @@ pub type Pacer {
   last_drawn_alone: Size = 0,
 }
   claim @slots.size == @chain.buffers == @settings.buffers and @rate.rules == @settings.rate
-  claim @now >= 0s and @next_refresh > 0s
+  claim @schedule.period == @settings.period
+    and @schedule.camera_interval == @settings.rate.camera_interval
+  claim @now >= 0s and @next_refresh == @schedule.next_due
   // Nothing is recorded in the future, so no stage takes less than no time.
   claim max(@simulating_since, @last_drawn_at) <= @now
   claim every slot in @slots { slot.simulated_at <= @now }
@@ -166,6 +167,7 @@ pub fn Pacer.new(settings: Settings) -> Pacer {
     report: Report.new(),
     chain: Chain(settings.buffers),
     rate: Rate(settings.rate),
+    schedule: Schedule(settings.period, settings.rate.camera_interval),
     slots: List.filled(settings.buffers, Slot { extent: settings.extent }),
     simulation_times: History(settings.history, guess: settings.period),
     drawing_times: History(settings.history, guess: settings.period),
@@ -348,11 +350,13 @@ pub fn Pacer.refresh(edit self, now: Duration) -> Refresh {
       and @is_right_to_show(shown.frame.number, (old self).displayed(), shown.at)
   }
 
-  // Pictures are evenly spaced, and from the first one on, each due refresh is counted once.
+  // Pictures are evenly spaced and in step with the shutter, and from the first one on, each due
+  // refresh is counted once.
   claim if result == :not_due {
     @next_refresh == old @next_refresh
   } else {
-    @next_refresh == @latest_refresh() + @settings.period * (old self).interval()
+    number = @schedule.due_after(@latest_refresh() / @settings.period, (old self).interval())
+    @next_refresh.micros() == min(@schedule.time_of(number), end_of_time.micros())
   }
 
   claim if (old self).displayed() == 0 { @report.missed == old @report.missed }
@@ -436,11 +440,12 @@ pub fn Pacer.refresh(edit self, now: Duration) -> Refresh {
 
   @now = max(@now, now)
   if @now < @next_refresh { return :not_due }
-  at = @now.round_down(@settings.period)
-  slept_through = ((at - @next_refresh).round_up(@frame_time())) / @frame_time()
+  at = @schedule.latest_refresh(@now)
+  slept_through = @schedule.turn_from(at, @rate.interval)
 
   // A change of rate doesn't move this, since a frame may already be on its way to it.
-  @next_refresh = at + @frame_time()
+  @schedule.advance(@now, @rate.interval)
+  @next_refresh = @schedule.next_due
 
   number = @frame_to_show(at) else {
     if @chain.shown == 0 { return :blank }
@@ -496,9 +501,7 @@ spec fn Pacer.latest_refresh(self) -> Duration { @now.round_down(@settings.perio
 
 // Exactly this many due refreshes come before `at`, beginning with the next one.
 spec fn Pacer.has_due_before(self, at: Duration, count: Int) -> Bool {
-  spacing = @settings.period.micros() * @interval()
-  first = @next_refresh.micros()
-  count >= 0 and first + (count - 1) * spacing < at.micros() <= first + count * spacing
+  @schedule.is_first_turn_from(count, at, @interval())
 }
 
 // The run of misses that a refresh began with, plus those that it has reported.
@@ -631,18 +634,16 @@ fn Pacer.frame_to_show(self, at: Duration) -> Size? {
 fn Pacer.first_reachable_refresh(self, start: Duration) -> Duration {
   simulated_at = start + @hoped_for(@simulation_times, timed: @chain.simulated)
   drawing = @hoped_for(@drawing_times, timed: @chain.drawn)
-  var earliest = max(max(simulated_at, @drawing_free_at(start, drawing)) + drawing, @now)
+  earliest = max(max(simulated_at, @drawing_free_at(start, drawing)) + drawing, @now)
+  var turn = @schedule.turn_from(earliest, @rate.interval)
   if @last_show_at >= @next_refresh {
-    earliest = max(earliest, @due_refresh_from(@last_show_at) + @frame_time())
+    turn = max(turn, @schedule.turn_from(@last_show_at, @rate.interval) + 1)
   }
 
   // Each queued frame takes a turn, even a late one. Aiming past them keeps a hitch from leaving a
   // backlog that never drains.
-  if @settings.mode == :queued {
-    earliest = max(earliest, @next_refresh + @frame_time() * (@chain.started - @chain.shown))
-  }
-
-  @due_refresh_from(earliest)
+  if @settings.mode == :queued { turn = max(turn, @chain.started - @chain.shown) }
+  @schedule.due_at(turn, @rate.interval)
 }
 
 // The least time that it's reasonable to hope for, from a stage that has been timed so many times.
@@ -719,11 +720,6 @@ fn Pacer.drawing_since(self, number: Size) -> Duration {
   proved require number >= 1
 
   max(@slot(number).simulated_at, @last_drawn_at)
-}
-
-// The first refresh at or after `time` at which a new picture is due.
-fn Pacer.due_refresh_from(self, time: Duration) -> Duration {
-  @next_refresh + max(time - @next_refresh, 0s).round_up(@frame_time())
 }
 
 fn Pacer.frame_time(self) -> Duration { @settings.period * @rate.interval }

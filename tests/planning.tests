@@ -3,10 +3,12 @@
 
 import random
 import ../framepace { Extent, Frame, Mode, Pacer, RateRules, Settings, Start }
+import ./refreshes { Refreshes }
 
 type Model {
   pacer: Pacer,
   settings: Settings,
+  refreshes: Refreshes,
   now: Duration = 0s,
   told_to_wait_until: Duration? = none,
   simulating_since: Duration = 0s,
@@ -51,16 +53,15 @@ fn Model.soonest_finish(self, start: Duration) -> Duration {
 
 // The first due refresh that the frame could meet, and that no earlier frame needs.
 fn Model.aim(self, start: Duration) -> Duration {
-  spacing = @settings.period * @pacer.interval()
-  var refresh = @pacer.next_refresh
+  var number = @refreshes.due, previous: Duration? = none
   var queue = if @settings.mode == :queued { @frames.size - @pacer.displayed() } else { 0 }
   loop {
+    refresh = @refreshes.time_of(number)
     is_needed = queue > 0
-      or @frames.any(
-        frame => frame.show_at >= @pacer.next_refresh and frame.show_at > refresh - spacing
-      )
+      or @frames.any(frame => frame.show_at >= refresh or frame.show_at > (previous else refresh))
     if not is_needed and refresh >= max(@now, @soonest_finish(start)) { return refresh }
-    refresh += spacing
+    previous = refresh
+    number = @refreshes.due_after(number, @pacer.interval())
     queue -= 1
   }
 }
@@ -69,7 +70,10 @@ fn Model.aim(self, start: Duration) -> Duration {
 // spare at the faster rate.
 fn Model.margin(self) -> Duration {
   (simulation, drawing) = (@allowed_for(@simulation_times), @allowed_for(@drawing_times))
-  budget = @settings.period * (@pacer.interval() - 1) * (100 - @settings.spare_percent) / 100
+  camera = @settings.rate.camera_interval
+  var faster = @pacer.interval() - 1
+  while faster > 1 and camera % faster != 0 and faster % camera != 0 { faster -= 1 }
+  budget = @settings.period * faster * (100 - @settings.spare_percent) / 100
   is_recovering = @pacer.interval() > 1
     and @pacer.rate.spare_run == @settings.rate.spare_frames_to_recover - 1
     and max(simulation, drawing) <= budget
@@ -126,6 +130,7 @@ type Step = wait | start | finish_simulation | begin_drawing | finish_drawing | 
 
 test "every start is planned as the slow model plans it" (seed: u32) {
   var rng = random.new(seed)
+  (camera_interval, max_interval) = each((1, 4), [(2, 4), (3, 6), (6, 6)][rng.below(3)])
   settings = Settings {
     extent: Extent { width: 4, height: 3 },
     period: 10ms,
@@ -133,10 +138,15 @@ test "every start is planned as the slow model plans it" (seed: u32) {
     mode: each(Mode.all),
     margin: 1ms * rng.below(each(3, 60)),
     history: rng.between(1, 6),
-    rate: RateRules { misses_to_drop: rng.between(1, 3), spare_frames_to_recover: 2 },
+    rate: RateRules {
+      misses_to_drop: rng.between(1, 3),
+      spare_frames_to_recover: 2,
+      max_interval,
+      camera_interval,
+    },
   }
 
-  var model = Model { pacer: Pacer(settings), settings }
+  var model = Model { pacer: Pacer(settings), settings, refreshes: Refreshes(settings) }
   longest_wait = rng.between(2, 15)
 
   // A GPU that's kept busy seldom finishes a drawing before it has been handed the next.
@@ -165,7 +175,10 @@ test "every start is planned as the slow model plans it" (seed: u32) {
         model.finish_drawing()
         model.pacer.signal_drawn(model.drawn_at.size, now)
       }
-      :refresh => _ = model.pacer.refresh(now)
+      :refresh => {
+        _ = model.refreshes.wake(now, model.pacer.interval())
+        _ = model.pacer.refresh(now)
+      }
     }
   }
 

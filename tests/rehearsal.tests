@@ -2,6 +2,7 @@
 // fences at every step, from its own records.
 
 import framepace { Displayed, Extent, Fences, Frame, Pacer, Settings }
+import ./refreshes { Refreshes }
 
 pub data Work { simulate: Duration, draw: Duration }
 
@@ -29,7 +30,7 @@ pub type Rehearsal {
   pub readonly missed_at: List<Duration> = [],
   // Each interval that the pacer has had, in order.
   pub readonly intervals: List<Int> = [1],
-  due: Duration,
+  pub readonly refreshes: Refreshes,
   alarm: Duration? = none,
   simulating: Job? = none,
   simulated: Deque<Job> = Deque(),
@@ -41,7 +42,7 @@ pub type Rehearsal {
 }
 
 pub fn Rehearsal.new(settings: Settings) -> Rehearsal {
-  Rehearsal { pacer: Pacer(settings), due: settings.period }
+  Rehearsal { pacer: Pacer(settings), refreshes: Refreshes(settings) }
 }
 
 // Runs for `time`, asking `load` how long each new frame takes.
@@ -133,22 +134,16 @@ fn Rehearsal.draw(edit self) {
 }
 
 fn Rehearsal.refresh(edit self) {
-  at = @now.round_down(@pacer.settings.period)
-  ready = @drawn.filter(finished => finished.at <= at and finished.frame.show_at <= at)
   (interval, misses) = (@pacer.interval(), @missed_at.size)
   outcome = @pacer.refresh(@now)
 
-  // Pictures are evenly spaced, and a new rate begins after the next one.
-  expect (outcome == :not_due) == (@now < @due)
-  if @now >= @due {
-    while @due < at {
-      if not @shown.is_empty() { @missed_at.push(@due) }
-      @due += @pacer.settings.period * interval
-    }
-
-    @due = at + @pacer.settings.period * interval
-  }
-
+  // A new rate begins after the next due refresh.
+  waking = @refreshes.wake(@now, interval)
+  expect @pacer.next_refresh == @refreshes.time_of(@refreshes.due)
+  expect (outcome == :not_due) == (waking is none)
+  if waking is some(late) and not @shown.is_empty() { @missed_at.extend(late.slept_through) }
+  at = waking?.at else @now
+  ready = @drawn.filter(finished => finished.at <= at and finished.frame.show_at <= at)
   match outcome {
     :not_due => {}
     :blank => expect ready.is_empty() and @shown.is_empty()

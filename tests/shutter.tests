@@ -1,6 +1,7 @@
 // The rates of a wall that has several refreshes in each of the camera's frames.
 
 import framepace { Mode, Pacer, RateRules, Settings }
+import random
 import sim
 import tasks
 import ./rehearsal { Rehearsal, work }
@@ -8,6 +9,71 @@ import ./rehearsal { Rehearsal, work }
 // A 50 Hz wall, filmed at 25 fps.
 fn filmed_at_25_fps(mode: Mode) -> Rehearsal {
   Rehearsal(Settings { period: 20ms, mode, rate: RateRules { camera_interval: 2 } })
+}
+
+fn after_drawing_slows(mode: Mode, from_frame: Int) -> Rehearsal {
+  var stage = filmed_at_25_fps(mode)
+  stage.run(5s, frame => work(2ms, if frame.number >= from_frame { 25ms } else { 3ms }))
+  stage
+}
+
+test "after a drop to half the rate, one picture stays longer to reach the shutter" {
+  (mode, last_miss, pictures) = each(
+    (Mode.newest_only, 1160ms, [1180ms, 1240ms, 1280ms]),
+    (Mode.queued, 1120ms, [1140ms, 1200ms, 1240ms]),
+  )
+
+  stage = after_drawing_slows(mode, from_frame: 51)
+  expect stage.missed_at == [1040ms, 1060ms, last_miss]
+  times = stage.shown_since(last_miss).map(shown => shown.at)
+  expect times[..3] == pictures and times[1..].all(at => at % 40ms == 0s)
+}
+
+test "half the rate lands on the shutter, whichever refresh it drops at" {
+  stage = after_drawing_slows(each(Mode.all), from_frame: each(50, 51))
+  expect stage.shown_since(2s).map(shown => shown.at) == List.filled_by(75, at => 2s + 40ms * at)
+}
+
+test "a display that wakes between shutters shows its picture, and gets back into step" {
+  var stage = filmed_at_25_fps(each(Mode.all))
+  stage.run(2001ms, _ => work(2ms, 25ms))
+  expect stage.pacer.interval() == 2 and stage.pacer.next_refresh == 2040ms
+  misses = stage.pacer.report.missed
+  stage.display_wakes_at = 2101ms
+  stage.run(101ms, _ => work(2ms, 25ms))
+  expect stage.shown.last()?.at == 2100ms and stage.pacer.report.missed == misses + 2
+  expect stage.pacer.next_refresh == 2160ms
+}
+
+// The rehearsal checks each due refresh on the way.
+test "after any trouble, the camera films every picture for equally long" (seed: u32) {
+  var rng = random.new(seed)
+  (camera_interval, max_interval) = each((2, 4), (3, 6), (4, 4), (6, 12))
+  var stage = Rehearsal(Settings {
+    period: 10ms,
+    buffers: rng.between(3, 5),
+    mode: each(Mode.all),
+    history: rng.between(1, 10),
+    rate: RateRules {
+      misses_to_drop: rng.between(1, 3),
+      spare_frames_to_recover: rng.between(1, 4),
+      max_interval,
+      camera_interval,
+    },
+  })
+
+  for _ in 0..4 {
+    stage.display_wakes_at = stage.now + 1ms * rng.below(120)
+    limit = rng.between(1, 60)
+    stage.run(300ms, _ => work(1ms * rng.below(limit), 1ms * rng.below(limit)))
+  }
+
+  load = work(1ms, 1ms * rng.below(40))
+  stage.run(6s, _ => load)
+  times = stage.shown_since(6s).map(shown => shown.at)
+  (frame_time, camera_time) = (10ms * stage.pacer.interval(), 10ms * camera_interval)
+  expect times.size >= 10 and times == List.filled_by(times.size, at => times[0] + frame_time * at)
+  expect times.count(at => at % camera_time == 0s) >= 1200ms / max(frame_time, camera_time)
 }
 
 fn after_heavy_start(later_drawing: Duration) -> Rehearsal {
