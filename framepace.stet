@@ -2,8 +2,8 @@
 //
 // A Pacer only decides. It names buffers by index, never waits and reads no clock. Each call takes
 // `now`, the time since the pacer was made, and the simulated display refreshes at every multiple
-// of the period. A `now` that's earlier than the last one counts as the last one, since threads may
-// read their clocks in one order and call in another.
+// of the period, until a camera's pulses move it. A `now` that's earlier than the last one counts
+// as the last one, since threads may read their clocks in one order and call in another.
 
 pub module
 
@@ -20,6 +20,7 @@ pub type BufferCount = chain.BufferCount
 pub type Count = rate.Count
 pub type Fences = chain.Fences
 pub type HistoryLength = history.HistoryLength
+pub type MovePercent = schedule.MovePercent
 pub type RateRules = rate.RateRules
 pub type Report = report.Report
 pub type WrongFrame = chain.WrongFrame
@@ -46,6 +47,8 @@ pub data Settings {
   rate: RateRules = RateRules {},
   // A frame has time to spare if, at the next faster rate, it would leave this much time unused.
   spare_percent: Int = 15,
+  // The most that one pulse moves the refreshes, as a percentage of the period.
+  max_move_percent: MovePercent = 3,
 } where period > 0s and margin >= 0s and 0 <= spare_percent < 100
 
 pub data Frame {
@@ -81,6 +84,9 @@ pub type Refresh = not_due | blank | missed | shown(Displayed)
 // How long a frame spends in each stage.
 data Cost { simulation: Duration = 0s, drawing: Duration = 0s }
 
+// When the simulation has been told to start a frame, and the refresh that it's waiting for.
+internal data Plan { start: Duration, show_at: Duration }
+
 // What's known about the latest frame to use a buffer.
 type Slot {
   extent: Extent,
@@ -108,8 +114,8 @@ pub type Pacer {
   simulation_times: History,
   drawing_times: History,
   now: Duration = 0s,
-  // The time that `try_start` last told its caller to wait for, until that frame starts.
-  planned_start: Duration? = none,
+  // What `try_start` last told its caller to wait for, until that frame starts.
+  internal readonly plan: Plan? = none,
   // A stage is timed from when it could have begun, so that the predictions include the time that
   // its thread takes to wake.
   simulating_since: Duration = 0s,
@@ -142,7 +148,7 @@ pub type Pacer {
   claim every pub method except [refresh, take_report] { @report == old @report }
   claim every pub method except [resize] { @extent == old @extent }
   claim every pub method except [try_start] {
-    @planned_start == old @planned_start and @last_show_at == old @last_show_at
+    @plan == old @plan and @last_show_at == old @last_show_at
   }
 
   // Time moves only when a caller says so, and the settings never change.
@@ -167,7 +173,7 @@ pub fn Pacer.new(settings: Settings) -> Pacer {
     report: Report.new(),
     chain: Chain(settings.buffers),
     rate: Rate(settings.rate),
-    schedule: Schedule(settings.period, settings.rate.camera_interval),
+    schedule: Schedule(settings.period, settings.rate.camera_interval, settings.max_move_percent),
     slots: List.filled(settings.buffers, Slot { extent: settings.extent }),
     simulation_times: History(settings.history, guess: settings.period),
     drawing_times: History(settings.history, guess: settings.period),
@@ -206,6 +212,20 @@ pub fn Pacer.take_report(edit self) -> Report {
   replace(edit @report, Report.new())
 }
 
+// Moves the refreshes toward `time`, at which the camera's shutter opens. That may be in the past
+// or the future, and doesn't advance the pacer's clock. Nothing that a caller is waiting for moves.
+pub fn Pacer.pulse(edit self, time: Duration) {
+  claim never allocates
+
+  error = @schedule.error_of(time)
+  @schedule.correct(error, promised: @last_promised())
+}
+
+// The last refresh whose time a caller has been given.
+fn Pacer.last_promised(self) -> Duration {
+  max(max(@next_refresh, @last_show_at), @plan?.show_at else 0s)
+}
+
 // Starts the next frame if a buffer is free and it's no longer safe to wait.
 pub fn Pacer.try_start(edit self, now: Duration) -> Start {
   claim if result is :go(frame) {
@@ -240,7 +260,7 @@ pub fn Pacer.try_start(edit self, now: Duration) -> Start {
   }
 
   claim if result is :wait_until(time) {
-    time > @now and @planned_start == time and not (old self).has_reached_plan(@now)
+    time > @now and @plan?.start == time and not (old self).has_reached_plan(@now)
   }
 
   claim if result is not :go(_) { @last_show_at == old @last_show_at }
@@ -253,16 +273,16 @@ pub fn Pacer.try_start(edit self, now: Duration) -> Start {
 
   // A caller that has waited as it was told always gets its frame. If it were sent on to the next
   // refresh for waking late, one that always wakes late would never start.
-  reached_plan = if @planned_start is some(planned) and planned <= @now { planned } else { none }
+  reached_plan = if @plan is some(plan) and plan.start <= @now { plan.start } else { none }
   since = reached_plan else @now
   show_at = @first_reachable_refresh(since)
   latest_safe_start = show_at - @lead()
   if reached_plan is none and latest_safe_start > @now {
-    @planned_start = latest_safe_start
+    @plan = Plan { start: latest_safe_start, show_at }
     return :wait_until(latest_safe_start)
   }
 
-  @planned_start = none
+  @plan = none
   @simulating_since = since
   @last_show_at = show_at
   number = @chain.start()
@@ -331,6 +351,8 @@ pub fn Pacer.signal_drawn(edit self, frame: Int, now: Duration) fails WrongFrame
 // Decides what the latest refresh shows. A frame that finished after that refresh waits for the
 // next one, however late this call is. Any due refreshes that passed without a call were missed.
 pub fn Pacer.refresh(edit self, now: Duration) -> Refresh {
+  spec latest = (old self).latest_refresh(now)
+
   claim if result is :shown(shown) {
     (old self).displayed() < shown.frame.number <= @fences().drawn
       and @displayed() == shown.frame.number
@@ -343,11 +365,10 @@ pub fn Pacer.refresh(edit self, now: Duration) -> Refresh {
 
   // A ready frame is never held back.
   claim (result == :not_due) == (@now < old @next_refresh)
-  claim if result is :blank | :missed { not @is_ready(@displayed() + 1, @latest_refresh()) }
+  claim if result is :blank | :missed { not @is_ready(@displayed() + 1, latest) }
 
   claim if result is :shown(shown) {
-    shown.at == @latest_refresh()
-      and @is_right_to_show(shown.frame.number, (old self).displayed(), shown.at)
+    shown.at == latest and @is_right_to_show(shown.frame.number, (old self).displayed(), shown.at)
   }
 
   // Pictures are evenly spaced and in step with the shutter, and from the first one on, each due
@@ -355,14 +376,14 @@ pub fn Pacer.refresh(edit self, now: Duration) -> Refresh {
   claim if result == :not_due {
     @next_refresh == old @next_refresh
   } else {
-    number = @schedule.due_after(@latest_refresh() / @settings.period, (old self).interval())
-    @next_refresh.micros() == min(@schedule.time_of(number), end_of_time.micros())
+    number = @schedule.due_after((old @schedule).number_at(@now), (old self).interval())
+    @next_refresh.micros() == min((old @schedule).time_of(number), end_of_time.micros())
   }
 
   claim if (old self).displayed() == 0 { @report.missed == old @report.missed }
   claim if (old self).displayed() > 0 and result != :not_due and @next_refresh < end_of_time {
     (old self).has_due_before(
-      @latest_refresh(),
+      latest,
       count: @report.missed - old @report.missed - Int(result == :missed),
     )
   }
@@ -494,10 +515,12 @@ spec fn Pacer.keeps_frame(self, before: Pacer, number: Int) -> Bool {
 }
 
 spec fn Pacer.has_reached_plan(self, now: Duration) -> Bool {
-  @planned_start is some(planned) and planned <= now
+  @plan is some(plan) and plan.start <= now
 }
 
-spec fn Pacer.latest_refresh(self) -> Duration { @now.round_down(@settings.period) }
+spec fn Pacer.latest_refresh(self, now: Duration) -> Duration {
+  @schedule.latest_refresh(max(@now, now))
+}
 
 // Exactly this many due refreshes come before `at`, beginning with the next one.
 spec fn Pacer.has_due_before(self, at: Duration, count: Int) -> Bool {

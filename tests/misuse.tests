@@ -2,7 +2,7 @@
 
 import framepace { Mode, Pacer, Settings }
 
-type Call = start | simulated | draw | drawn | refresh | wrong_fence(Int)
+type Call = start | simulated | draw | drawn | refresh | pulse | wrong_fence(Int)
 type Span = Duration where it > 0s
 
 fn Pacer.make(edit self, call: Call, now: Duration) {
@@ -13,6 +13,7 @@ fn Pacer.make(edit self, call: Call, now: Duration) {
       :simulated => @signal_simulated(@fences().simulated + 1, now)
       :draw => _ = @begin_drawing()
       :drawn => @signal_drawn(@fences().drawn + 1, now)
+      :pulse => @pulse(now)
       :wrong_fence(frame) => @signal_drawn(frame, now)
       :refresh => if @refresh(now) is :shown(shown) { expect shown.delay() >= 0s }
     }

@@ -11,6 +11,7 @@ type Model {
   refreshes: Refreshes,
   now: Duration = 0s,
   told_to_wait_until: Duration? = none,
+  told_to_wait_for: Duration? = none,
   simulating_since: Duration = 0s,
   // These have an item for each frame that has got so far.
   frames: List<Frame> = [],
@@ -91,10 +92,12 @@ fn Model.try_start(edit self) -> Start {
   latest = show_at - @margin() - @allowed_for(@drawing_times) - @allowed_for(@simulation_times)
   if not has_waited and @now < latest {
     @told_to_wait_until = latest
+    @told_to_wait_for = show_at
     return :wait_until(latest)
   }
 
   @told_to_wait_until = none
+  @told_to_wait_for = none
   @simulating_since = start
   frame = Frame {
     number: @frames.size + 1,
@@ -126,6 +129,12 @@ fn Model.finish_drawing(edit self) {
   @drawn_at.push(@now)
 }
 
+fn Model.pulse(edit self, time: Duration) {
+  var promised = @frames.map(frame => frame.show_at)
+  if @told_to_wait_for is some(refresh) { promised.push(refresh) }
+  _ = @refreshes.pulse(time, promised)
+}
+
 type Step = wait | start | finish_simulation | begin_drawing | finish_drawing | refresh
 
 test "every start is planned as the slow model plans it" (seed: u32) {
@@ -144,6 +153,7 @@ test "every start is planned as the slow model plans it" (seed: u32) {
       max_interval,
       camera_interval,
     },
+    max_move_percent: rng.between(1, 50),
   }
 
   var model = Model { pacer: Pacer(settings), settings, refreshes: Refreshes(settings) }
@@ -151,8 +161,15 @@ test "every start is planned as the slow model plans it" (seed: u32) {
 
   // A GPU that's kept busy seldom finishes a drawing before it has been handed the next.
   is_busy = each(false, true)
+  has_camera = each(false, true)
   for _ in 0..1000 {
     now = model.now
+    if has_camera and rng.below(8) == 0 {
+      time = now + 500us * rng.between(-200, 200)
+      model.pulse(time)
+      model.pacer.pulse(time)
+    }
+
     match Step.all[rng.below(Step.all.size)] {
       :wait => model.now += 1ms * rng.between(1, longest_wait)
       :start => {
@@ -178,6 +195,7 @@ test "every start is planned as the slow model plans it" (seed: u32) {
       :refresh => {
         _ = model.refreshes.wake(now, model.pacer.interval())
         _ = model.pacer.refresh(now)
+        expect model.pacer.next_refresh == model.refreshes.time_of(model.refreshes.due)
       }
     }
   }

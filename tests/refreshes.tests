@@ -6,11 +6,40 @@ pub type Refreshes {
   settings: Settings,
   // The number of the next due refresh.
   pub readonly due: Int = 1,
+  // The time of each refresh, as far as the one that begins the latest move.
+  times: List<Duration> = [0s],
 }
 
 pub fn Refreshes.new(settings: Settings) -> Refreshes { Refreshes { settings } }
 
-pub fn Refreshes.time_of(self, number: Int) -> Duration { @settings.period * number }
+pub fn Refreshes.time_of(self, number: Int) -> Duration {
+  last = @times.size - 1
+  @times.get(number) else (@times[last] + @settings.period * (number - last))
+}
+
+// Returns the pulse's error. `promised` has the times of the refreshes that frames are meant for,
+// and of any that the simulation is waiting for.
+pub fn Refreshes.pulse(edit self, time: Duration, promised: [Duration]) -> Duration {
+  var error = forever
+  reach = (time - @time_of(@due)).abs() / @settings.period + @settings.rate.camera_interval + 1
+  for number in @due - reach..=@due + reach {
+    after = time - @time_of(@due) - @settings.period * (number - @due)
+    if number % @settings.rate.camera_interval == 0 and after.abs() < error.abs() { error = after }
+  }
+
+  largest = @settings.period * @settings.max_move_percent / 100
+  move = error.clamp(-largest, largest)
+  is_waiting = @due < @times.size - 1
+  if move != 0s and not is_waiting {
+    while @times.size <= @due or promised.any(at => at >= @time_of(@times.size)) {
+      @times.push(@time_of(@times.size))
+    }
+
+    @times.push(@time_of(@times.size) + move)
+  }
+
+  error
+}
 
 pub fn Refreshes.due_after(self, number: Int, interval: Int) -> Int {
   var next = number + interval

@@ -1,7 +1,7 @@
 // Plays the three stages against a Pacer in made-up time, and checks the rules about buffers and
 // fences at every step, from its own records.
 
-import framepace { Displayed, Extent, Fences, Frame, Pacer, Settings }
+import ../framepace { Displayed, Extent, Fences, Frame, Pacer, Settings }
 import ./refreshes { Refreshes }
 
 pub data Work { simulate: Duration, draw: Duration }
@@ -14,6 +14,9 @@ pub fn work(simulate: Duration, draw: Duration) -> Work { Work { simulate, draw 
 // - `overlapping` begins each frame at once.
 pub type Gpu = one_at_a_time | queueing | overlapping
 
+// A pulse says that the shutter opens at `time`.
+pub data Pulse { time: Duration, given_at: Duration }
+
 data Job { frame: Frame, work: Work, ends: Duration }
 data Finished { frame: Frame, at: Duration }
 
@@ -24,6 +27,8 @@ pub type Rehearsal {
   // The display thread makes no calls before this time.
   pub display_wakes_at: Duration = 0s,
   pub gpu: Gpu = :one_at_a_time,
+  // The pulses that are still to be given, in order.
+  pub pulses: Deque<Pulse> = Deque(),
   pub readonly most_drawings_out: Size = 0,
   pub readonly now: Duration = 0s,
   pub readonly shown: List<Displayed> = [],
@@ -31,6 +36,8 @@ pub type Rehearsal {
   // Each interval that the pacer has had, in order.
   pub readonly intervals: List<Int> = [1],
   pub readonly refreshes: Refreshes,
+  pub readonly pulse_errors: List<Duration> = [],
+  last_show_at: Duration = 0s,
   alarm: Duration? = none,
   simulating: Job? = none,
   simulated: Deque<Job> = Deque(),
@@ -45,6 +52,11 @@ pub fn Rehearsal.new(settings: Settings) -> Rehearsal {
   Rehearsal { pacer: Pacer(settings), refreshes: Refreshes(settings) }
 }
 
+// Has a pulse given at its own time.
+pub fn Rehearsal.pulse_at(edit self, time: Duration) {
+  @pulses.push_back(Pulse { time, given_at: time })
+}
+
 // Runs for `time`, asking `load` how long each new frame takes.
 pub fn Rehearsal.run(edit self, time: Duration, load: fn(Frame) -> Work) {
   end = @now + time
@@ -56,11 +68,13 @@ pub fn Rehearsal.run(edit self, time: Duration, load: fn(Frame) -> Work) {
     if @drawing.first()?.ends == @now { continue }
     if @now >= @display_wakes_at { @refresh() }
     @simulate(load)
+    @give_pulses()
     expect @pacer.fences() == @fences
     var next = min(end, max(@pacer.next_refresh, @display_wakes_at))
     if @alarm is some(alarm) { next = min(next, alarm + @oversleep) }
     if @simulating is some(job) { next = min(next, job.ends) }
     if @drawing.first() is some(job) { next = min(next, job.ends) }
+    if @pulses.first() is some(pulse) { next = min(next, pulse.given_at) }
     @now = next
   }
 
@@ -80,6 +94,17 @@ fn Rehearsal.check_report(self) {
 
 pub fn Rehearsal.shown_since(self, time: Duration) -> List<Displayed> {
   @shown.filter(displayed => displayed.at >= time)
+}
+
+// A wait doesn't say which refresh it's for, so that comes from the pacer. planning.tests checks
+// it.
+fn Rehearsal.give_pulses(edit self) {
+  while @pulses.first() is some(pulse) and pulse.given_at <= @now {
+    promised = [@last_show_at, @pacer.plan?.show_at else 0s]
+    @pulse_errors.push(@refreshes.pulse(pulse.time, promised))
+    @pacer.pulse(pulse.time)
+    _ = @pulses.pop_front()
+  }
 }
 
 fn Rehearsal.finish_jobs(edit self) {
@@ -110,6 +135,7 @@ fn Rehearsal.simulate(edit self, load: fn(Frame) -> Work) {
       expect frame.extent == @pacer.extent
       expect frame.needs_allocation == (@allocated.get(frame.buffer) != frame.extent)
       @allocated[frame.buffer] = frame.extent
+      @last_show_at = frame.show_at
       work = load(frame)
       @simulating = Job { frame, work, ends: @now + work.simulate }
     }
