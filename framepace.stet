@@ -145,7 +145,7 @@ pub type Pacer {
       and @next_refresh == old @next_refresh
   }
 
-  claim every pub method except [refresh, take_report] { @report == old @report }
+  claim every pub method except [refresh, pulse, take_report] { @report == old @report }
   claim every pub method except [resize] { @extent == old @extent }
   claim every pub method except [try_start] {
     @plan == old @plan and @last_show_at == old @last_show_at
@@ -215,9 +215,11 @@ pub fn Pacer.take_report(edit self) -> Report {
 // Moves the refreshes toward `time`, at which the camera's shutter opens. That may be in the past
 // or the future, and doesn't advance the pacer's clock. Nothing that a caller is waiting for moves.
 pub fn Pacer.pulse(edit self, time: Duration) {
+  claim @report.adds_pulse(old @report, (old @schedule).error_of(time))
   claim never allocates
 
   error = @schedule.error_of(time)
+  @report.record_pulse(error)
   @schedule.correct(error, promised: @last_promised())
 }
 

@@ -1,4 +1,4 @@
-// Totals of what has reached the screen, and how fresh it was.
+// Totals of what has reached the screen, how fresh it was, and how well it kept to the camera.
 
 pub type Report {
   // Due refreshes that got a new picture, and those that didn't. Counting begins at the first
@@ -13,6 +13,9 @@ pub type Report {
   pub readonly last_delay: Duration = 0s,
   pub readonly worst_delay: Duration = 0s,
   total_delay: Duration = 0s,
+  // The camera's pulses and the largest size of their errors, even of those that moved nothing.
+  pub readonly pulses: Size = 0,
+  pub readonly worst_pulse_error: Duration = 0s,
 }
   claim @late <= @shown
 
@@ -20,8 +23,11 @@ Report is Equal
 
 Report is Shown {
   fn text(self) -> Text {
-    "{@shown} shown, {@missed} missed, {@late} late, {@discarded} discarded, "
+    frames = "{@shown} shown, {@missed} missed, {@late} late, {@discarded} discarded, "
       + "delay {@mean_delay()} on average and {@worst_delay} at worst"
+    if @pulses == 0 { return frames }
+    noun = if @pulses == 1 { "pulse" } else { "pulses" }
+    "{frames}, {@pulses} {noun}, error {@worst_pulse_error} at worst"
   }
 }
 
@@ -47,9 +53,14 @@ internal fn Report.record_frame(edit self, delay: Duration, is_late: Bool, disca
   @total_delay += delay
 }
 
+internal fn Report.record_pulse(edit self, error: Duration) {
+  @pulses += 1
+  @worst_pulse_error = max(@worst_pulse_error, error.abs())
+}
+
 internal spec fn Report.is_blank(self) -> Bool {
-  @shown == @missed == @late == @discarded == 0
-    and @last_delay == @worst_delay == @total_delay == 0s
+  @shown == @missed == @late == @discarded == @pulses == 0
+    and @last_delay == @worst_delay == @total_delay == @worst_pulse_error == 0s
 }
 
 // The totals for frames are those of `before`, with this one frame added.
@@ -66,8 +77,17 @@ internal spec fn Report.adds_frame(
     and @last_delay == delay
     and @worst_delay == max(before.worst_delay, delay)
     and @total_delay == before.total_delay + delay
+    and @pulses == before.pulses
+    and @worst_pulse_error == before.worst_pulse_error
 }
 
 internal spec fn Report.has_same_frames(self, before: Report) -> Bool {
   self == Report { ..before, missed: @missed }
+}
+
+// The totals are those of `before`, with this one pulse added.
+internal spec fn Report.adds_pulse(self, before: Report, error: Duration) -> Bool {
+  @pulses == before.pulses + 1
+    and @worst_pulse_error == max(before.worst_pulse_error, max(error, -error))
+    and self == Report { ..before, pulses: @pulses, worst_pulse_error: @worst_pulse_error }
 }

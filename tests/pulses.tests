@@ -28,9 +28,10 @@ test "a refresh that the simulation is waiting for doesn't move" {
   expect pictures_since(after_pulses([107ms]), 110ms)[..4] == [110ms, 120ms, 129700us, 139700us]
 }
 
-test "one move waits at a time" {
+test "one move waits at a time, and the report counts the pulses that moved nothing" {
   stage = after_pulses([107ms, 108ms, 112ms, 121ms])
   expect pictures_since(stage, 110ms)[..5] == [110ms, 120ms, 129700us, 140ms, 150ms]
+  expect stage.pacer.report.pulses == 4 and stage.pacer.report.worst_pulse_error == 3ms
 }
 
 test "a move of zero doesn't wait" {

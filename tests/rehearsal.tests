@@ -90,6 +90,8 @@ fn Rehearsal.check_report(self) {
   expect report.last_delay.micros() == (delays.last() else 0)
   expect report.worst_delay.micros() == (delays.max() else 0)
   expect report.mean_delay().micros() == delays.sum() / max(delays.size, 1)
+  expect report.pulses == @pulse_errors.size
+  expect report.worst_pulse_error == (@pulse_errors.map(error => error.abs()).max() else 0s)
 }
 
 pub fn Rehearsal.shown_since(self, time: Duration) -> List<Displayed> {

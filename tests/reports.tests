@@ -1,6 +1,6 @@
 // Every rehearsal also compares the report with its own records.
 
-import framepace { Mode, Settings }
+import framepace { Mode, Pacer, RateRules, Settings }
 import ./rehearsal { Rehearsal, work }
 
 fn after_one_hitch(mode: Mode) -> Rehearsal {
@@ -69,4 +69,24 @@ test "the report's text gives each total its own name" {
   stage.run(200ms, _ => work(2ms, 3ms))
   expect "{stage.pacer.report}"
     == "27 shown, 5 missed, 1 late, 2 discarded, delay 7.703ms on average and 36ms at worst"
+}
+
+test "the report's text adds the pulses if there were any, and taking it clears them" {
+  var pacer = Pacer(Settings { period: 10ms })
+  blank = pacer.take_report()
+  pacer.pulse(11ms)
+  expect "{pacer.report}" == "{blank}, 1 pulse, error 1ms at worst"
+  pacer.pulse(17500us)
+  pacer.pulse(20ms)
+  expect "{pacer.take_report()}" == "{blank}, 3 pulses, error 2.5ms at worst"
+  expect pacer.report == blank
+}
+
+test "a pulse's error is exact at either end of time, however long the camera's frame is" {
+  end_of_time = 1us * (1 << 60)
+  (camera_interval, error) = each((1, 3024us), (Int.max_value(), end_of_time))
+  rate = RateRules { camera_interval, max_interval: 1 }
+  var pacer = Pacer(Settings { period: 10ms, rate })
+  pacer.pulse(each(end_of_time, -end_of_time))
+  expect pacer.report.worst_pulse_error == error
 }
