@@ -1,7 +1,8 @@
 // Locking to a camera. Every rehearsal also compares each refresh with a slow model of the moves.
 
 import framepace { Mode, MovePercent, Pacer, RateRules, Settings }
-import ./rehearsal { Pulse, Rehearsal, work }
+import random
+import ./rehearsal { Gpu, Pulse, Rehearsal, Work, work }
 
 fn after_pulses(times: [Duration]) -> Rehearsal {
   var stage = Rehearsal(Settings { period: 10ms, mode: each(Mode.all) })
@@ -83,4 +84,83 @@ test "the largest move is rounded down to a microsecond" {
 test "a largest move outside 1 to 50 percent is refused" {
   percent = each(0, 1, 50, 51)
   expect (MovePercent.of(percent) is none) == (percent is 0 | 51)
+}
+
+// Pulses come at any moment. They pull as hard as they can, earlier at -1 and later at 1, and
+// either way at 0.
+fn pester(edit stage: Rehearsal, edit rng: random.Rng, pull: Int, time: Duration, load: Work) {
+  end = stage.now + time
+  period = stage.pacer.settings.period
+  while stage.now < end {
+    pulse = if pull == 0 {
+      1us * rng.between(-1_000_000, 1_000_000) + stage.now
+    } else {
+      shutter = stage.refreshes.due.round_up(stage.pacer.settings.rate.camera_interval)
+      stage.pacer.next_refresh
+        + period * (shutter - stage.refreshes.due)
+        + (period / 2 - 1us) * pull
+    }
+
+    stage.pulses.push_back(Pulse { time: pulse, given_at: stage.now })
+    stage.run(100us * rng.between(1, 100), _ => load)
+  }
+}
+
+test "steady work that fits the shortest gap misses nothing, and keeps its delay" (seed: u32) {
+  var rng = random.new(seed)
+  max_move_percent = each(3, 50, rng.between(1, 50))
+  shortest = 100 - max_move_percent
+  load = work(
+    100us * min(rng.below(shortest + 20), shortest),
+    100us * min(rng.below(shortest + 20), shortest),
+  )
+  margin = 500us * rng.below(8)
+  total = load.simulate + load.draw + margin
+  var stage = Rehearsal(Settings {
+    period: 10ms,
+    buffers: max(total.round_up(100us * shortest) / (100us * shortest) + rng.between(1, 2), 2),
+    mode: each(Mode.all),
+    margin,
+    history: rng.between(1, 10),
+    rate: RateRules { camera_interval: [1, 2, 4][rng.below(3)] },
+    max_move_percent,
+  })
+
+  stage.gpu = Gpu.all[rng.below(Gpu.all.size)]
+  pester(edit stage, edit rng, pull: each(-1, 0, 1), time: 500ms, load)
+  expect stage.missed_at == [] and stage.shown.size >= 30
+  expect stage.shown.all(shown => shown.at == shown.frame.show_at)
+  expect stage.shown_since(150ms).all(shown => shown.delay() <= total)
+  expect gaps(pictures_since(stage, 0s)).all(gap => (gap - 10ms).abs() <= 100us * max_move_percent)
+}
+
+test "pulses cost no refresh at the slowest rate, or while it recovers" (seed: u32) {
+  var rng = random.new(seed)
+  (camera_interval, max_interval) = each((1, 3), (2, 4), (6, 6))
+  (max_move_percent, margin) = (rng.between(1, 50), 500us * rng.below(3))
+  shortest = 100us * (100 - max_move_percent)
+  var stage = Rehearsal(Settings {
+    period: 10ms,
+    mode: each(Mode.all),
+    margin,
+    history: rng.between(1, 6),
+    rate: RateRules { spare_frames_to_recover: rng.between(1, 4), max_interval, camera_interval },
+    max_move_percent,
+    spare_percent: max_move_percent,
+  })
+
+  heavy = work(1ms, shortest * max_interval)
+  stage.run(1500ms, _ => work(1ms, 10ms * max_interval - 1ms))
+
+  // That work wouldn't fit the shorter gaps, so it has to be forgotten before the pulses begin.
+  stage.run(500ms, _ => heavy)
+  expect stage.pacer.interval() == max_interval
+  light = work(shortest * rng.between(0, 80) / 100, shortest * rng.between(0, 100) / 100)
+  pull = each(-1, 0, 1)
+  pester(edit stage, edit rng, pull, 1s, heavy)
+  pester(edit stage, edit rng, pull, 2s, light)
+  expect stage.missed_at.filter(at => at > 2s) == [] and stage.pacer.interval() == 1
+  expect stage.shown_since(2s).all(shown => shown.at == shown.frame.show_at)
+  expect stage.shown_since(4800ms)
+    .all(shown => shown.delay() <= light.simulate + light.draw + margin)
 }
