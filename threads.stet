@@ -134,6 +134,10 @@ pub fn SwapChain.take_report(edit self) -> Report { @pacer.take_report() }
 
 pub fn SwapChain.resize(edit self, extent: Extent) { @pacer.resize(extent) }
 
+// Gives the time at which the camera's shutter opens, on the clock of `now`. No stage has to be
+// woken, since the refreshes that they're waiting for don't move.
+pub fn SwapChain.pulse(edit self, time: Duration) { @pacer.pulse(time) }
+
 // Ends each stage once it has finished its current frame. Frames in flight aren't shown.
 pub fn SwapChain.close(edit self) uses tasks {
   @is_closed = true

@@ -1,5 +1,5 @@
-// Runs three real threads at 1,000 refreshes a second, with uneven work and frequent resizes, and
-// looks at every pixel that's shown. Nothing here depends on how fast the machine is.
+// Runs three real threads at 1,000 refreshes a second, with uneven work, pulses and frequent
+// resizes, and looks at every pixel that's shown. Nothing here depends on how fast the machine is.
 
 import cores
 import framepace { Extent, Mode, Settings }
@@ -33,6 +33,7 @@ fn draw_frames() {
   threads.draw(Wall, (frame, edit picture) => {
     _ = Timer.sleep(100us * (frame.number * 7 % 17))
     picture.pixels.fill(picture.scene)
+    Wall.pulse(Wall.now())
   })
 }
 
@@ -62,6 +63,7 @@ fn main() {
 
         report = Wall.report()
         insist(report.shown + report.discarded >= frames, "stopped early", report.shown)
+        insist(report.pulses == Wall.fences().drawn, "lost a pulse", report.pulses)
         Console.print("{mode.name}, {buffers} buffers: {report}")
       }
     }

@@ -91,6 +91,58 @@ test "threads start just in time, slow down for heavy work and then recover" {
   }
 }
 
+// A test's timers only end on whole milliseconds, so every time here is 1,000 times as long.
+test "threads lock to a camera at 59.94 fps, with a fourth giving the pulses" {
+  sim.set_max_delay(0ms)
+  with Wall = threads.new<Picture>(Settings { period: 16667ms, margin: 1s, mode: each(Mode.all) }) {
+    cores.each(4, core => if Stage.all.get(core) is some(stage) {
+      var last = 0s
+      run(stage, frame => match stage {
+        :simulation => pause(2s)
+        :drawing => pause(3s)
+        :display => {
+          if last >= 1000s { expect Wall.now() - frame.started_at == 6s }
+          if last >= 60_100s { expect Wall.now() - last == 16667ms }
+          last = Wall.now()
+        }
+      })
+    } else {
+      for frame in 0..3597 {
+        time = 5s + 1ms * (1_001_000 * frame / 60)
+        pause(time - Wall.now())
+        if frame == 60 { expect Wall.take_report().missed == 0 }
+        Wall.pulse(time)
+      }
+
+      pause(1000s)
+      Wall.close()
+    })
+
+    report = Wall.report()
+    expect report.missed == 0 and report.shown > 3590
+    expect report.pulses == 3597 - 60 and report.worst_pulse_error <= 100ms
+  }
+}
+
+test "every stage may give pulses at once, and each is counted" {
+  settings = Settings { period: 10ms, mode: each(Mode.all), max_move_percent: 50 }
+  with Wall = threads.new<Picture>(settings) {
+    counts = simulate(only: [], () => cores.map(Stage.all, stage => {
+      var given = 0
+      run(stage, frame => {
+        pause(1ms * (frame.number * 7 % 5))
+        Wall.pulse(1700us * (frame.number + Int(stage)))
+        given += 1
+        if stage == :display and frame.number >= 12 { Wall.close() }
+      })
+
+      given
+    }))
+
+    expect Wall.report().pulses == counts.sum() and Wall.fences().released >= 11
+  }
+}
+
 // Runs the three threads for `time`, and returns the frames that reached the screen.
 fn shown_by_threads(settings: Settings, time: Duration, load: fn(Frame) -> Work) -> List<Frame> {
   sim.set_max_delay(0ms)
