@@ -129,11 +129,17 @@ pub type Pacer {
   claim @slots.size == @chain.buffers == @settings.buffers and @rate.rules == @settings.rate
   claim @schedule.period == @settings.period
     and @schedule.camera_interval == @settings.rate.camera_interval
+  claim @schedule.max_move.micros() == @settings.period.micros() * @settings.max_move_percent / 100
   claim @now >= 0s and @next_refresh == @schedule.next_due
   // Nothing is recorded in the future, so no stage takes less than no time.
   claim max(@simulating_since, @last_drawn_at) <= @now
   claim every slot in @slots { slot.simulated_at <= @now }
   claim @report.shown + @report.discarded <= @chain.shown
+  // A refresh that has been promised is still there, at the time that was given for it.
+  claim every slot in @slots {
+    slot.show_at <= @last_show_at and @schedule.keeps(slot.show_at)
+  }
+  claim @schedule.keeps(@last_show_at) and @schedule.keeps(@plan?.show_at else 0s)
   // Each fence, the screen and the rate are changed by one method alone.
   claim every pub method except [signal_simulated] {
     @fences().simulated == (old self).fences().simulated
@@ -146,6 +152,7 @@ pub type Pacer {
   }
 
   claim every pub method except [refresh, pulse, take_report] { @report == old @report }
+  claim every pub method except [refresh, pulse] { @schedule == old @schedule }
   claim every pub method except [resize] { @extent == old @extent }
   claim every pub method except [try_start] {
     @plan == old @plan and @last_show_at == old @last_show_at
@@ -163,6 +170,10 @@ pub type Pacer {
 
 pub fn Pacer.new(settings: Settings) -> Pacer {
   claim result.settings == settings and result.next_refresh == settings.period
+  claim every number: Int {
+    result.schedule.time_of(number) == number * settings.period.micros()
+  }
+
   claim result.displayed() == 0 and result.report.is_blank()
   claim result.interval() == 1 and result.rate.miss_run == 0 and result.rate.spare_run == 0
 
@@ -215,7 +226,16 @@ pub fn Pacer.take_report(edit self) -> Report {
 // Moves the refreshes toward `time`, at which the camera's shutter opens. That may be in the past
 // or the future, and doesn't advance the pacer's clock. Nothing that a caller is waiting for moves.
 pub fn Pacer.pulse(edit self, time: Duration) {
-  claim @report.adds_pulse(old @report, (old @schedule).error_of(time))
+  spec before = old @schedule
+
+  claim @report.adds_pulse(old @report, before.error_of(time))
+  claim @schedule.is_corrected(before, before.error_of(time), @last_promised())
+
+  // No promised refresh moves.
+  claim every number: Int {
+    if @has_promised(before.time_of(number)) { @schedule.time_of(number) == before.time_of(number) }
+  }
+
   claim never allocates
 
   error = @schedule.error_of(time)
@@ -254,6 +274,9 @@ pub fn Pacer.try_start(edit self, now: Duration) -> Start {
       and @last_show_at == frame.show_at
       and (frame.show_at > old @last_show_at or frame.show_at == end_of_time)
   }
+
+  // That refresh is the next due one, or a later one that's in step with the shutter.
+  claim if result is :go(frame) { @schedule.is_due_in_step(frame.show_at, @interval()) }
 
   // It starts no sooner than the predictions and the margin ask, unless its caller has waited as
   // it was told to. That caller always gets its frame.
@@ -381,6 +404,13 @@ pub fn Pacer.refresh(edit self, now: Duration) -> Refresh {
     number = @schedule.due_after((old @schedule).number_at(@now), (old self).interval())
     @next_refresh.micros() == min((old @schedule).time_of(number), end_of_time.micros())
   }
+
+  claim if result != :not_due and @next_refresh < end_of_time {
+    @schedule.next_number() % min((old self).interval(), @settings.rate.camera_interval) == 0
+  }
+
+  // Only a pulse moves a refresh.
+  claim @next_refresh == end_of_time or @schedule.agrees_with(old @schedule)
 
   claim if (old self).displayed() == 0 { @report.missed == old @report.missed }
   claim if (old self).displayed() > 0 and result != :not_due and @next_refresh < end_of_time {
@@ -514,6 +544,14 @@ spec fn Pacer.keeps_frame(self, before: Pacer, number: Int) -> Bool {
     and slot.show_at == was.show_at
     and (number > before.chain.simulated
       or slot.simulated_at == was.simulated_at and slot.cost.simulation == was.cost.simulation)
+}
+
+// The next due refresh, one that a frame is meant for or the one that the simulation is waiting for
+// is at this time, in microseconds.
+spec fn Pacer.has_promised(self, time: Int) -> Bool {
+  time == @next_refresh.micros()
+    or (any slot in @slots { slot.show_at.micros() == time })
+    or (@plan is some(plan) and plan.show_at.micros() == time)
 }
 
 spec fn Pacer.has_reached_plan(self, now: Duration) -> Bool {
@@ -657,6 +695,9 @@ fn Pacer.frame_to_show(self, at: Duration) -> Size? {
 // The refresh to aim the next frame at. This hopes for the best and `lead` fears the worst, so a
 // few slow frames make work start sooner, but never make it give up a refresh that it might meet.
 fn Pacer.first_reachable_refresh(self, start: Duration) -> Duration {
+  claim result >= @now and (result > @last_show_at or result == end_of_time)
+  claim @schedule.keeps(result) and @schedule.is_due_in_step(result, @rate.interval)
+
   simulated_at = start + @hoped_for(@simulation_times, timed: @chain.simulated)
   drawing = @hoped_for(@drawing_times, timed: @chain.drawn)
   earliest = max(max(simulated_at, @drawing_free_at(start, drawing)) + drawing, @now)
@@ -668,6 +709,18 @@ fn Pacer.first_reachable_refresh(self, start: Duration) -> Duration {
   // Each queued frame takes a turn, even a late one. Aiming past them keeps a hitch from leaving a
   // backlog that never drains.
   if @settings.mode == :queued { turn = max(turn, @chain.started - @chain.shown) }
+  proof schedule.turns_are_in_order(
+    @schedule,
+    @schedule.turn_from(earliest, @rate.interval),
+    turn,
+    @rate.interval,
+  )
+  proof schedule.turns_are_in_order(
+    @schedule,
+    @schedule.turn_from(@last_show_at, @rate.interval),
+    turn,
+    @rate.interval,
+  )
   @schedule.due_at(turn, @rate.interval)
 }
 

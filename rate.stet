@@ -33,11 +33,19 @@ pub fn RateRules.slower_than(self, interval: Count) -> Count {
   proved require @films_evenly(interval) and interval <= @max_interval
   claim interval <= result <= @max_interval
   claim if interval < @max_interval { @is_one_step(interval, result) }
+  claim terminates
 
   if interval == @max_interval { return interval }
   if interval >= @camera_interval { return interval + @camera_interval }
   var slower = interval + 1
-  while @camera_interval % slower != 0 { slower += 1 }
+  while @camera_interval % slower != 0 {
+    decreases @camera_interval - slower
+    invariant interval < slower <= @camera_interval
+    invariant every between in interval + 1..slower { not @films_evenly(between) }
+
+    slower += 1
+  }
+
   slower
 }
 
