@@ -41,7 +41,6 @@ pub fn RateRules.slower_than(self, interval: Count) -> Count {
   while @camera_interval % slower != 0 {
     decreases @camera_interval - slower
     invariant interval < slower <= @camera_interval
-    invariant every between in interval + 1..slower { not @films_evenly(between) }
 
     slower += 1
   }

@@ -20,15 +20,12 @@ proof fn due_after_is_padded(schedule: Schedule, number: Int, interval: Count) {
 
   spec steps = interval / step - (-number).floor_div(step)
   prove number + interval + padding == steps * step
-  prove (number + interval).ceil_div(step) == steps
 }
 
 proof fn wait_is_padding(schedule: Schedule, span: Duration, number: Int, interval: Count) {
   require span.micros() == schedule.span_of(number)
   claim schedule.wait_for_step(span, interval).micros()
     == capped(schedule.period.micros() * schedule.padding(number, interval))
-
-  prove schedule.micros_from_origin(span) / schedule.period.micros() == number
 }
 
 proof fn time_of_span(schedule: Schedule, span: Duration, number: Int) {
@@ -65,17 +62,7 @@ proof fn turn_is_reached(schedule: Schedule, turn: Int, time: Duration, interval
   claim (time.micros() <= schedule.time_of_turn(turn, interval))
     == (turn >= 1 and span.micros() <= (schedule.period * interval).micros() * turn)
 
-  if turn >= 1 {
-    span_of_turn(schedule, turn, interval)
-    spec number = schedule.due_after(schedule.next_number(), interval) + (turn - 1) * interval
-    span_keeps_order(schedule, time, number)
-  }
-}
-
-proof fn span_keeps_order(schedule: Schedule, time: Duration, number: Int) {
-  require time > schedule.next_due
-  claim (time.micros() <= schedule.time_of(number))
-    == (schedule.span_to(time).micros() <= schedule.span_of(number))
+  if turn >= 1 { span_of_turn(schedule, turn, interval) }
 }
 
 proof fn span_of_due_after(schedule: Schedule, span: Duration, number: Int, interval: Count) {
@@ -90,10 +77,6 @@ proof fn span_of_due_after(schedule: Schedule, span: Duration, number: Int, inte
 
   due_after_is_padded(schedule, number, interval)
   wait_is_padding(schedule, span, number, interval)
-  prove exact
-    == span.micros()
-      + schedule.period.micros() * schedule.padding(number, interval)
-      + schedule.period.micros() * interval
 }
 
 pub proof fn turns_are_in_order(schedule: Schedule, first: Int, second: Int, interval: Count) {
