@@ -60,14 +60,11 @@ pub fn Schedule.due_at(self, turn: Int, interval: Count) -> Duration {
   claim result >= @next_due and @keeps(result) and @is_due_in_step(result, interval)
 
   if turn == 0 { return @next_due }
+  span = @wait_for_step(0s, interval) + @period * interval * turn
   proof span_of_turn(self, turn, interval)
   proof turn_is_in_step(self, turn, interval)
-  proof time_of_span(
-    self,
-    @wait_for_step(0s, interval) + @period * interval * turn,
-    @due_after(@next_number(), interval) + (turn - 1) * interval,
-  )
-  @time_after(@wait_for_step(0s, interval) + @period * interval * turn)
+  proof time_of_span(self, span, @due_after(@next_number(), interval) + (turn - 1) * interval)
+  @time_after(span)
 }
 
 // The first turn at or after `time`, which is also how many come before it.
@@ -95,9 +92,10 @@ pub fn Schedule.advance(edit self, now: Duration, interval: Count) {
   }
 
   latest = @latest_span(now)
+  span = latest + @wait_for_step(latest, interval) + @period * interval
   proof span_of_due_after(self, latest, @number_at(now), interval)
-  proof time_of_span(self, latest + @wait_for_step(latest, interval) + @period * interval, due)
-  @next_due = @time_after(latest + @wait_for_step(latest, interval) + @period * interval)
+  proof time_of_span(self, span, due)
+  @next_due = @time_after(span)
   if @next_due > @move.after {
     @origin += @move.by
     @move = Move {}
@@ -138,6 +136,7 @@ fn Schedule.span_to(self, time: Duration) -> Duration {
   max(time - @next_due - @move.by, @move.after - @next_due + 1us)
 }
 
+// The move is added before the span, so that it can't pull a time back from the end of time.
 fn Schedule.time_after(self, span: Duration) -> Duration {
   if span > @move.after - @next_due { @next_due + @move.by + span } else { @next_due + span }
 }
