@@ -1,25 +1,29 @@
 # Notes
 
 ## Open questions about the spec
-None.
+- What should a shortest frame time do if its fewest refreshes wouldn't film evenly? With a period of 10 ms and a `camera_interval` of 6, 35 ms asks for an interval of 4, which would break rule 10. For now the fastest interval is the next one that films evenly, which is 6 there. Such a setting could be refused instead.
 
 ## Rules that must always hold
 1. While a buffer is displayed, it's never simulated into, drawn into or reported as released, and no two frames in flight share one.
 2. A frame is never drawn before its simulation fence completes, or shown before its drawing fence does.
 3. Displayed frame numbers never go backward, and queued display never skips one.
 4. The rate drops just when the configured number of misses come with fewer than `good_frames_to_end_run` fitting frames between each and the next, down to the slowest rate.
-5. The rate recovers only after the configured run of frames with time to spare.
+5. The rate recovers only after the configured run of frames with time to spare, and only as far as the fastest interval.
 6. Work starts as late as seems safe: steady work that fits the rate misses no refresh, and trails the camera by no more than its own time and the margin.
 7. The report tells the truth: every due refresh is counted once, as shown or as missed.
 8. A stage's times rule out no refresh until it has been timed more often than there are buffers, whatever `history` is.
 9. Whatever the pulses, a promised refresh never moves, and no gap between refreshes differs from the period by more than the largest move.
 10. Every rate keeps step with the shutter, through drops, recoveries and a display that oversleeps.
 11. Steady work that would fit a period shorter by the largest move misses nothing because of pulses, and trails by no more than its own time and the margin.
+12. Two pictures are never fewer refreshes apart than the fastest interval, however light the work is.
+13. A `min_frame_time` of one period or less changes no answer.
 
 ## Other rules
+- The fastest interval is the fewest refreshes, at least one, that film evenly and last `min_frame_time` or longer. That uses the period as set, whatever the moves. The pacer begins at it, and the first refresh is due that many periods after time 0.
+- Settings are refused if `min_frame_time` is negative, or longer than the slowest interval lasts.
 - A miss is a due refresh that gets no new picture, even if the program was just idle. A late frame isn't a second miss, and nothing is missed before the first picture.
 - Work fits a rate if each stage takes at most one frame's time, and both together, with the margin, take at most one frame's time for each buffer that isn't on the screen. A frame that reached the screen within that time needs no room for the margin to count toward ending a run of misses.
-- Time to spare is judged against the next faster interval that's allowed. Fitting and time to spare use the period as set, whatever the moves.
+- Time to spare is judged against the next faster interval that's allowed, so no frame has any at the fastest. Fitting and time to spare use the period as set, whatever the moves.
 - A run of misses ends once `good_frames_to_end_run` frames that fit the rate have been shown since the latest miss. A frame that's too slow for its rate neither adds to that count nor resets it. So misses that are close together lower the rate even if the work would have settled by itself. A drop begins a new run, and a recovery doesn't.
 - Time to spare needs room for the whole margin. So if the margin alone takes 85% of the time that the buffers have, as 15 ms does with two buffers at 60 Hz, the full rate never comes back after a drop, however light the work.
 - A frame has time to spare only if the predictions fit the faster rate too. So heavy frames have to leave the history before the run toward recovery begins.
