@@ -48,13 +48,10 @@ pub fn RateRules.slower_than(self, interval: Count) -> Count {
   slower
 }
 
-// The interval that a recovery leads to. The full rate stays as it is.
-pub fn RateRules.faster_than(self, interval: Count) -> Count {
-  proved require @films_evenly(interval)
-  claim result <= interval
-  claim if interval > 1 { @is_one_step(result, interval) }
+fn RateRules.faster_than(self, interval: Count) -> Count {
+  proved require @films_evenly(interval) and interval > 1
+  claim @is_one_step(result, interval)
 
-  if interval == 1 { return interval }
   if interval > @camera_interval { return interval - @camera_interval }
   var faster = interval - 1
   while @camera_interval % faster != 0 { faster -= 1 }
@@ -69,22 +66,34 @@ pub type Effort = strained | kept | spare
 
 pub type Rate {
   pub readonly rules: RateRules,
-  pub readonly interval: Count = 1,
+  // The rate begins here, and recovers no further.
+  pub readonly fastest_interval: Count,
+  pub readonly interval: Count,
   pub readonly miss_run: Int = 0,
   // The frames that have fit the rate since the latest miss, while its run goes on.
   pub readonly good_frames: Int = 0,
   pub readonly spare_run: Int = 0,
 }
-  claim @interval <= @rules.max_interval and @rules.films_evenly(@interval)
+  claim @fastest_interval <= @interval <= @rules.max_interval
+  claim @rules.films_evenly(@fastest_interval) and @rules.films_evenly(@interval)
   claim 0 <= @miss_run < @rules.misses_to_drop and 0 <= @spare_run < @rules.spare_frames_to_recover
   claim 0 <= @good_frames < @rules.good_frames_to_end_run and (@miss_run > 0 or @good_frames == 0)
-  claim every method { @rules == old @rules }
+  claim every method {
+    @rules == old @rules and @fastest_interval == old @fastest_interval
+  }
 
-pub fn Rate.new(rules: RateRules) -> Rate { Rate { rules } }
+pub fn Rate.new(rules: RateRules, fastest_interval: Count = 1) -> Rate {
+  proved require rules.films_evenly(fastest_interval) and fastest_interval <= rules.max_interval
+
+  Rate { rules, fastest_interval, interval: fastest_interval }
+}
 
 pub fn Rate.slower_interval(self) -> Count { @rules.slower_than(@interval) }
 
-pub fn Rate.faster_interval(self) -> Count { @rules.faster_than(@interval) }
+// The interval that a recovery leads to. The fastest stays as it is.
+pub fn Rate.faster_interval(self) -> Count {
+  if @interval == @fastest_interval { @interval } else { @rules.faster_than(@interval) }
+}
 
 // Misses that are reported together lower the rate by one step at most, since they come from a
 // single stall, such as a suspended machine.
@@ -137,6 +146,6 @@ pub fn Rate.record_frame(edit self, effort: Effort, may_recover: Bool = true) {
     @spare_run += 1
   } else if may_recover {
     @spare_run = 0
-    @interval = @rules.faster_than(@interval)
+    @interval = @faster_interval()
   }
 }

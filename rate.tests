@@ -62,13 +62,16 @@ test "drops and recoveries visit every interval that films evenly, and no other"
   even = List
     .filled_by(camera_interval * 3, at => at + 1)
     .filter(interval => max(interval, camera_interval) % min(interval, camera_interval) == 0)
-  steps = even[..=each(0..even.size)]
-  var rate = Rate(RateRules {
+  slowest = each(0..even.size)
+  steps = even[each(0..=slowest)..=slowest]
+  rules = RateRules {
     misses_to_drop: 1,
     spare_frames_to_recover: 1,
     max_interval: steps[steps.size - 1],
     camera_interval,
-  })
+  }
+
+  var rate = Rate(rules, fastest_interval: steps[0])
 
   for interval in steps {
     expect rate.interval == interval
@@ -80,5 +83,5 @@ test "drops and recoveries visit every interval that films evenly, and no other"
     rate.record_frame(:spare)
   }
 
-  expect rate.interval == 1
+  expect rate.interval == steps[0]
 }
