@@ -49,7 +49,18 @@ pub data Settings {
   spare_percent: Int = 15,
   // The most that one pulse moves the refreshes, as a percentage of the period.
   max_move_percent: MovePercent = 3,
-} where period > 0s and margin >= 0s and 0 <= spare_percent < 100
+  // However light the work is, each picture stays for enough periods to last this long.
+  min_frame_time: Duration = 0s,
+}
+  where period > 0s
+    and margin >= 0s
+    and 0 <= spare_percent < 100
+    and 0s <= min_frame_time <= period * rate.max_interval
+
+// The fewest refreshes that last the shortest frame time, and that wouldn't film as judder.
+fn Settings.fastest_interval(self) -> Count {
+  @rate.first_even_from(max(@min_frame_time.micros().ceil_div(@period.micros()), 1))
+}
 
 pub data Frame {
   number: Size,
@@ -169,22 +180,30 @@ pub type Pacer {
   }
 
 pub fn Pacer.new(settings: Settings) -> Pacer {
-  claim result.settings == settings and result.next_refresh == settings.period
+  claim result.settings == settings and result.next_refresh == settings.period * result.interval()
   claim every number: Int {
     result.schedule.time_of(number) == number * settings.period.micros()
   }
 
   claim result.displayed() == 0 and result.report.is_blank()
-  claim result.interval() == 1 and result.rate.miss_run == 0 and result.rate.spare_run == 0
+  claim result.interval() == result.rate.fastest_interval
+  claim result.rate.miss_run == 0 and result.rate.spare_run == 0
 
+  fastest = settings.fastest_interval()
+  frame_time = settings.period * fastest
   Pacer {
     settings,
-    next_refresh: settings.period,
+    next_refresh: frame_time,
     extent: settings.extent,
     report: Report.new(),
     chain: Chain(settings.buffers),
-    rate: Rate(settings.rate),
-    schedule: Schedule(settings.period, settings.rate.camera_interval, settings.max_move_percent),
+    rate: Rate(settings.rate, fastest),
+    schedule: Schedule(
+      settings.period,
+      settings.rate.camera_interval,
+      settings.max_move_percent,
+      first_due: fastest,
+    ),
     slots: List.filled(settings.buffers, Slot { extent: settings.extent }),
     simulation_times: History(settings.history, guess: settings.period),
     drawing_times: History(settings.history, guess: settings.period),
@@ -630,7 +649,7 @@ spec fn Pacer.fits_rate(self, number: Int, shown_at: Duration) -> Bool {
 // The next faster rate, less the spare share, allows the frame's times and the predicted ones.
 spec fn Pacer.has_time_to_spare(self, number: Int) -> Bool {
   cost = @slot_of(number).cost
-  @interval() > 1
+  @interval() > @rate.fastest_interval
     and @settings.allows(
       max(cost.simulation, @simulation_times.safe()),
       max(cost.drawing, @drawing_times.safe()),
@@ -657,7 +676,7 @@ fn Pacer.effort(self, number: Size, shown_at: Duration) -> Effort {
 
 // Whether a frame of this cost would leave time to spare at the next faster rate.
 fn Pacer.is_spare(self, cost: Cost) -> Bool {
-  if @rate.interval == 1 { return false }
+  if @rate.interval == @rate.fastest_interval { return false }
 
   // The predictions have to fit too. Otherwise frames would start too early for the faster rate,
   // and recovering would itself cause a miss.

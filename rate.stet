@@ -28,6 +28,25 @@ pub spec fn RateRules.is_one_step(self, faster: Int, slower: Int) -> Bool {
     and every between in faster + 1..slower { not @films_evenly(between) }
 }
 
+// The shortest interval that films evenly and has at least this many refreshes.
+pub fn RateRules.first_even_from(self, refreshes: Count) -> Count {
+  proved require refreshes <= @max_interval
+  claim refreshes <= result <= @max_interval and @films_evenly(result)
+  claim every shorter in refreshes..result { not @films_evenly(shorter) }
+  claim terminates
+
+  if refreshes >= @camera_interval { return refreshes.round_up(@camera_interval) }
+  var interval = refreshes
+  while @camera_interval % interval != 0 {
+    decreases @camera_interval - interval
+    invariant refreshes <= interval <= @camera_interval
+
+    interval += 1
+  }
+
+  interval
+}
+
 // The interval that a drop leads to. The slowest stays as it is.
 pub fn RateRules.slower_than(self, interval: Count) -> Count {
   proved require @films_evenly(interval) and interval <= @max_interval
@@ -35,17 +54,7 @@ pub fn RateRules.slower_than(self, interval: Count) -> Count {
   claim if interval < @max_interval { @is_one_step(interval, result) }
   claim terminates
 
-  if interval == @max_interval { return interval }
-  if interval >= @camera_interval { return interval + @camera_interval }
-  var slower = interval + 1
-  while @camera_interval % slower != 0 {
-    decreases @camera_interval - slower
-    invariant interval < slower <= @camera_interval
-
-    slower += 1
-  }
-
-  slower
+  if interval == @max_interval { interval } else { @first_even_from(interval + 1) }
 }
 
 fn RateRules.faster_than(self, interval: Count) -> Count {

@@ -34,13 +34,19 @@ pub type Schedule {
     @next_due <= @move.after < end_of_time and @is_whole_periods_from_origin(@move.after)
   }
 
-pub fn Schedule.new(period: Duration, camera_interval: Count, percent: MovePercent) -> Schedule {
+// `first_due` is the number of the first refresh at which a picture is due.
+pub fn Schedule.new(
+  period: Duration,
+  camera_interval: Count,
+  percent: MovePercent,
+  first_due: Count,
+) -> Schedule {
   proved require period > 0s
   claim result.max_move.micros() == period.micros() * percent / 100
   claim every number: Int { result.time_of(number) == number * period.micros() }
 
   max_move = 1us * Int(i128(period.micros()) * percent / 100)
-  Schedule { period, camera_interval, max_move, next_due: period }
+  Schedule { period, camera_interval, max_move, next_due: period * first_due }
 }
 
 // The time of the last refresh at or before `now`.

@@ -5,12 +5,25 @@ import framepace { Settings }
 pub type Refreshes {
   settings: Settings,
   // The number of the next due refresh.
-  pub readonly due: Int = 1,
+  pub readonly due: Int,
   // The time of each refresh, as far as the one that begins the latest move.
   times: List<Duration> = [0s],
 }
 
-pub fn Refreshes.new(settings: Settings) -> Refreshes { Refreshes { settings } }
+pub fn Refreshes.new(settings: Settings) -> Refreshes {
+  Refreshes { settings, due: fastest_interval(settings) }
+}
+
+pub fn fastest_interval(settings: Settings) -> Int {
+  camera = settings.rate.camera_interval
+  var interval = 1
+  while settings.period * interval < settings.min_frame_time
+      or (camera % interval != 0 and interval % camera != 0) {
+    interval += 1
+  }
+
+  interval
+}
 
 pub fn Refreshes.time_of(self, number: Int) -> Duration {
   last = @times.size - 1
@@ -48,7 +61,7 @@ pub fn Refreshes.due_after(self, number: Int, interval: Int) -> Int {
 }
 
 // The refresh that the display wakes for, and the due ones that it slept through.
-pub data Waking { at: Duration, slept_through: List<Duration> }
+pub data Waking { number: Int, at: Duration, slept_through: List<Duration> }
 
 // Returns none if no refresh is due.
 pub fn Refreshes.wake(edit self, now: Duration, interval: Int) -> Waking? {
@@ -61,5 +74,5 @@ pub fn Refreshes.wake(edit self, now: Duration, interval: Int) -> Waking? {
   }
 
   @due = @due_after(latest, interval)
-  Waking { at: @time_of(latest), slept_through }
+  Waking { number: latest, at: @time_of(latest), slept_through }
 }

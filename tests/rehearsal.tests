@@ -2,7 +2,7 @@
 // fences at every step, from its own records.
 
 import ../framepace { Displayed, Extent, Fences, Frame, Pacer, Settings }
-import ./refreshes { Refreshes }
+import ./refreshes { Refreshes, fastest_interval }
 
 pub data Work { simulate: Duration, draw: Duration }
 
@@ -34,10 +34,12 @@ pub type Rehearsal {
   pub readonly shown: List<Displayed> = [],
   pub readonly missed_at: List<Duration> = [],
   // Each interval that the pacer has had, in order.
-  pub readonly intervals: List<Int> = [1],
+  pub readonly intervals: List<Int>,
   pub readonly refreshes: Refreshes,
   pub readonly pulse_errors: List<Duration> = [],
   last_show_at: Duration = 0s,
+  // The number of the refresh that showed the latest picture.
+  last_picture: Int = 0,
   alarm: Duration? = none,
   simulating: Job? = none,
   simulated: Deque<Job> = Deque(),
@@ -49,7 +51,9 @@ pub type Rehearsal {
 }
 
 pub fn Rehearsal.new(settings: Settings) -> Rehearsal {
-  Rehearsal { pacer: Pacer(settings), refreshes: Refreshes(settings) }
+  pacer = Pacer(settings)
+  expect pacer.interval() == fastest_interval(settings)
+  Rehearsal { intervals: [pacer.interval()], pacer, refreshes: Refreshes(settings) }
 }
 
 // Has a pulse given at its own time.
@@ -182,6 +186,9 @@ fn Rehearsal.refresh(edit self) {
     :shown(displayed) => {
       expected = if @pacer.settings.mode == :queued { ready.first() } else { ready.last() }
       expect displayed.frame == expected?.frame and displayed.at == at
+      number = waking?.number else panic("a picture is shown at a due refresh")
+      expect number - @last_picture >= fastest_interval(@pacer.settings)
+      @last_picture = number
       if @shown.last() is some(before) {
         expect before.frame.number < displayed.frame.number
         expect before.frame.show_at < displayed.frame.show_at
