@@ -34,7 +34,7 @@
 - Newest-only display never shows a frame early. "Newest" means the newest finished frame whose refresh has come.
 - A stage is predicted to take as long as its slowest recent frame, including its thread's time to wake. The simulation's time to wake from a wait for a buffer isn't measured, and nor is the display's, so the margin has to cover those. A full history forgives its one slowest sample, unless that's the latest.
 - The pacer isn't told whether the GPU queues drawings or overlaps them. If several were out, a drawing counts from when the one before it finished, but as no quicker than the faster of the last two that had nothing ahead of them, if it was out for that long. If none has been drawn alone for `history` + `buffers` frames, a late one counts for all the time that it was out, and as one of those two. One that finishes exactly at its refresh isn't late. So after two hitches in a row, or while it's overloaded, a GPU that only queues may be charged too much, and starts early, until a frame is drawn alone. That never comes if its drawings take exactly a frame's time.
-- An unmeasured stage is assumed to take a whole period, so the first picture is meant for the second refresh.
+- An unmeasured stage is assumed to take a whole frame's time at the fastest interval, so the first picture is meant for the second due refresh.
 - A frame is aimed past a refresh only if even the fastest recent times couldn't meet it, or an earlier frame needs it. One time alone may be a stall, so a `history` of 1 counts as 2 for this. Once a stage's times count, if all those that are remembered are slow, the next frame is aimed that far ahead too, and waits for its refresh. Each frame is meant for a later refresh than the one before.
 - A pulse's error is its time less that of the nearest shutter refresh, taking the refreshes as a period apart on both sides of the next due one, even before time 0. Exactly halfway, it's positive. The refreshes move by that error, but by no more than `max_move_percent` of the period, rounded down to a microsecond.
 - A refresh is promised if it's the next due one, if a started frame is meant for it, or if the latest answer told the simulation to wait for it. A move lengthens or shortens just the gap after the last promised refresh, and all later refreshes follow.

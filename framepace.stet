@@ -205,8 +205,8 @@ pub fn Pacer.new(settings: Settings) -> Pacer {
       first_due: fastest,
     ),
     slots: List.filled(settings.buffers, Slot { extent: settings.extent }),
-    simulation_times: History(settings.history, guess: settings.period),
-    drawing_times: History(settings.history, guess: settings.period),
+    simulation_times: History(settings.history, guess: frame_time),
+    drawing_times: History(settings.history, guess: frame_time),
   }
 }
 

@@ -104,3 +104,34 @@ test "a shortest frame time that's negative, or longer than the slowest interval
 
   expect is_accepted == (min_frame_time == 0s or min_frame_time == 40ms)
 }
+
+test "the first frames are aimed far enough ahead for work that fills the held rate" {
+  var stage = Rehearsal(Settings { period: 10ms, mode: each(Mode.all), min_frame_time: 20ms })
+  stage.run(200ms, _ => work(19ms, 3ms))
+  expect stage.missed_at == [] and stage.shown[0].at == 40ms
+}
+
+type Percent = u8 where it <= 100
+
+test "steady work that fits a held rate misses nothing from the start, and keeps its delay" (
+  simulate: Percent,
+  draw: Percent,
+) {
+  frame_time = 10ms * each(2, 3, 4)
+  load = work(frame_time * simulate / 100, frame_time * draw / 100)
+  total = load.simulate + load.draw + 1ms
+  var stage = Rehearsal(Settings {
+    period: 10ms,
+    buffers: total.round_up(frame_time) / frame_time + each(1, 4),
+    mode: each(Mode.all),
+    history: 8,
+    min_frame_time: frame_time,
+  })
+
+  stage.run(frame_time * 30, _ => load)
+  expect stage.missed_at == [] and stage.shown.size == 28
+  expect stage.shown.all(shown => shown.at == shown.frame.show_at)
+
+  // The first two frames start before both stages have been measured.
+  expect stage.shown[2..].all(shown => shown.delay() <= total)
+}
