@@ -2,9 +2,10 @@
 // are never closer together than that allows.
 
 import framepace { Frame, Mode, Pacer, RateRules, Settings }
+import random
 import sim
 import tasks
-import ./rehearsal { Rehearsal, Work, work }
+import ./rehearsal { Gpu, Pulse, Rehearsal, Work, work }
 
 // A 50 Hz wall, filmed at 25 fps.
 fn filmed_at_25_fps(min_frame_time: Duration) -> Rehearsal {
@@ -134,4 +135,57 @@ test "steady work that fits a held rate misses nothing from the start, and keeps
 
   // The first two frames start before both stages have been measured.
   expect stage.shown[2..].all(shown => shown.delay() <= total)
+}
+
+// Random loads and pulses with a display that oversleeps, and then light work.
+fn after_trouble(settings: Settings, seed: u32) -> Rehearsal {
+  var rng = random.new(seed), stage = Rehearsal(settings)
+  stage.gpu = Gpu.all[rng.below(Gpu.all.size)]
+  for _ in 0..6 {
+    stage.display_wakes_at = stage.now + 1ms * rng.below(150)
+    stage.pulses.push_back(Pulse { time: 1ms * rng.below(2000), given_at: stage.now })
+    limit = rng.between(1, 90)
+    stage.run(300ms, _ => work(1ms * rng.below(limit), 1ms * rng.below(limit)))
+  }
+
+  stage.run(5s, _ => work(2ms, 3ms))
+  stage
+}
+
+fn quick_to_change(seed: u32) -> Settings {
+  var rng = random.new(seed)
+  (camera_interval, max_interval) = each((1, 4), (2, 6), (6, 12))
+  Settings {
+    period: 10ms,
+    buffers: rng.between(2, 5),
+    mode: each(Mode.all),
+    history: rng.between(1, 10),
+    rate: RateRules {
+      misses_to_drop: rng.between(1, 3),
+      spare_frames_to_recover: rng.between(1, 4),
+      max_interval,
+      camera_interval,
+    },
+  }
+}
+
+test "after any trouble, light work gets back the held rate, and never a faster one" (
+  seed: u32,
+  share: Percent,
+) {
+  free = quick_to_change(seed)
+  min_frame_time = free.period * free.rate.max_interval * share / 100
+  stage = after_trouble(Settings { ..free, min_frame_time }, seed)
+  expect stage.intervals.all(interval => 10ms * interval >= min_frame_time)
+  expect stage.pacer.interval() == stage.intervals[0] and stage.missed_at.all(at => at < 6s)
+  expect stage.shown_since(6s).size >= 6
+  expect stage.shown_since(6s).all(shown => shown.delay() == 6ms)
+}
+
+test "a shortest frame time of one period or less changes nothing" (seed: u32) {
+  settings = quick_to_change(seed)
+  free = after_trouble(settings, seed)
+  held = after_trouble(Settings { ..settings, min_frame_time: each(1us, 10ms) }, seed)
+  expect held.shown == free.shown and held.missed_at == free.missed_at
+  expect held.intervals == free.intervals and held.pacer.report == free.pacer.report
 }

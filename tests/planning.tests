@@ -3,7 +3,7 @@
 
 import random
 import ../framepace { Extent, Frame, Mode, Pacer, RateRules, Settings, Start }
-import ./refreshes { Refreshes }
+import ./refreshes { Refreshes, fastest_interval }
 
 type Model {
   pacer: Pacer,
@@ -24,13 +24,15 @@ type Model {
   lone_drawing_times: List<Duration> = [0s],
 }
 
+fn Model.guess(self) -> Duration { @settings.period * fastest_interval(@settings) }
+
 fn Model.hoped_for(self, times: [Duration]) -> Duration {
   if not times.is_empty() and times.size <= @settings.buffers { return 0s }
-  times.last_items(max(@settings.history, 2)).min() else @settings.period
+  times.last_items(max(@settings.history, 2)).min() else @guess()
 }
 
 fn Model.allowed_for(self, times: [Duration]) -> Duration {
-  latest = times.last() else return @settings.period
+  latest = times.last() else return @guess()
   var recent = times.last_items(@settings.history).sorted()
   if recent.size == @settings.history { _ = recent.pop() }
   max(latest, recent.last() else latest)
@@ -75,7 +77,7 @@ fn Model.margin(self) -> Duration {
   var faster = @pacer.interval() - 1
   while faster > 1 and camera % faster != 0 and faster % camera != 0 { faster -= 1 }
   budget = @settings.period * faster * (100 - @settings.spare_percent) / 100
-  is_recovering = @pacer.interval() > 1
+  is_recovering = @pacer.interval() > fastest_interval(@settings)
     and @pacer.rate.spare_run == @settings.rate.spare_frames_to_recover - 1
     and max(simulation, drawing) <= budget
     and simulation + drawing + @settings.margin <= budget * (@settings.buffers - 1)
@@ -137,7 +139,7 @@ fn Model.pulse(edit self, time: Duration) {
 
 type Step = wait | start | finish_simulation | begin_drawing | finish_drawing | refresh
 
-test "every start is planned as the slow model plans it" (seed: u32) {
+fn compare_with_model(seed: u32, is_held: Bool) {
   var rng = random.new(seed)
   (camera_interval, max_interval) = each((1, 4), [(2, 4), (3, 6), (6, 6)][rng.below(3)])
   settings = Settings {
@@ -154,10 +156,11 @@ test "every start is planned as the slow model plans it" (seed: u32) {
       camera_interval,
     },
     max_move_percent: rng.between(1, 50),
+    min_frame_time: if is_held { 1ms * rng.between(11, 10 * max_interval) } else { 0s },
   }
 
   var model = Model { pacer: Pacer(settings), settings, refreshes: Refreshes(settings) }
-  longest_wait = rng.between(2, 15)
+  longest_wait = rng.between(2, 15) * fastest_interval(settings)
 
   // A GPU that's kept busy seldom finishes a drawing before it has been handed the next.
   is_busy = each(false, true)
@@ -201,4 +204,12 @@ test "every start is planned as the slow model plans it" (seed: u32) {
   }
 
   expect model.pacer.displayed() >= 3
+}
+
+test "every start is planned as the slow model plans it" (seed: u32) {
+  compare_with_model(seed, is_held: false)
+}
+
+test "every start at a held rate is planned as the slow model plans it" (seed: u32) {
+  compare_with_model(seed, is_held: true)
 }

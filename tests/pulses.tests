@@ -134,6 +134,29 @@ test "steady work that fits the shortest gap misses nothing, and keeps its delay
   expect gaps(pictures_since(stage, 0s)).all(gap => (gap - 10ms).abs() <= 100us * max_move_percent)
 }
 
+test "pulses cost no refresh at a held rate, from the first picture on" (seed: u32) {
+  var rng = random.new(seed)
+  (camera_interval, interval) = each((1, 3), (2, 2), (4, 2), (2, 4))
+  max_move_percent = rng.between(1, 50)
+  shortest = 100us * (100 - max_move_percent) * interval
+  load = work(shortest * rng.between(0, 100) / 100, shortest * rng.between(0, 100) / 100)
+  total = load.simulate + load.draw + 1ms
+  var stage = Rehearsal(Settings {
+    period: 10ms,
+    buffers: total.round_up(shortest) / shortest + 1,
+    mode: each(Mode.all),
+    history: rng.between(1, 10),
+    rate: RateRules { camera_interval },
+    max_move_percent,
+    min_frame_time: 10ms * interval,
+  })
+
+  pester(edit stage, edit rng, pull: each(-1, 0, 1), time: 1s, load)
+  expect stage.missed_at == [] and stage.intervals == [interval] and stage.shown.size >= 20
+  expect stage.shown.all(shown => shown.at == shown.frame.show_at)
+  expect stage.shown[2..].all(shown => shown.delay() <= total)
+}
+
 test "pulses cost no refresh at the slowest rate, or while it recovers" (seed: u32) {
   var rng = random.new(seed)
   (camera_interval, max_interval) = each((1, 3), (2, 4), (6, 6))
