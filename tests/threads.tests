@@ -91,6 +91,32 @@ test "threads start just in time, slow down for heavy work and then recover" {
   }
 }
 
+test "threads hold half the rate, however light the work is" {
+  sim.set_max_delay(0ms)
+  settings = Settings { period: 20ms, mode: each(Mode.all), min_frame_time: 40ms }
+  with Wall = threads.new<Picture>(settings) {
+    expect Wall.interval() == 2
+    cores.each(4, core => if Stage.all.get(core) is some(stage) {
+      var last = 0s
+      run(stage, frame => match stage {
+        :simulation => pause(2ms)
+        :drawing => pause(3ms)
+        :display => {
+          expect Wall.now() % 40ms == 0s and Wall.interval() == 2
+          if last > 0s { expect Wall.now() - last == 40ms }
+          if Wall.now() >= 1s { expect Wall.now() - frame.started_at == 6ms }
+          last = Wall.now()
+        }
+      })
+    } else {
+      pause(30001ms)
+      Wall.close()
+    })
+
+    expect (Wall.interval(), Wall.report().missed, Wall.report().shown) == (2, 0, 749)
+  }
+}
+
 // A test's timers only end on whole milliseconds, so every time here is 1,000 times as long.
 test "threads lock to a camera at 59.94 fps, with a fourth giving the pulses" {
   sim.set_max_delay(0ms)
