@@ -59,6 +59,9 @@ pub data Settings {
 
 // The fewest refreshes that last the shortest frame time, and that wouldn't film as judder.
 fn Settings.fastest_interval(self) -> Count {
+  claim @is_fastest(result) and result <= @rate.max_interval
+  claim if @min_frame_time <= @period { result == 1 }
+
   @rate.first_even_from(max(@min_frame_time.micros().ceil_div(@period.micros()), 1))
 }
 
@@ -136,12 +139,17 @@ pub type Pacer {
   lone_drawing_times: (Duration, Duration) = (0s, 0s),
   // The last frame that was drawn with nothing ahead of it.
   last_drawn_alone: Size = 0,
+  // The number of the refresh that showed the latest picture.
+  last_picture: ProofOnly<Int> = proof_only(0),
 }
   claim @slots.size == @chain.buffers == @settings.buffers and @rate.rules == @settings.rate
   claim @schedule.period == @settings.period
     and @schedule.camera_interval == @settings.rate.camera_interval
   claim @schedule.max_move.micros() == @settings.period.micros() * @settings.max_move_percent / 100
   claim @now >= 0s and @next_refresh == @schedule.next_due
+  claim @settings.is_fastest(@rate.fastest_interval)
+  claim @next_refresh == end_of_time
+    or @schedule.next_number() >= @last_picture + @rate.fastest_interval
   // Nothing is recorded in the future, so no stage takes less than no time.
   claim max(@simulating_since, @last_drawn_at) <= @now
   claim every slot in @slots { slot.simulated_at <= @now }
@@ -158,6 +166,7 @@ pub type Pacer {
   claim every pub method except [signal_drawn] { @fences().drawn == (old self).fences().drawn }
   claim every pub method except [refresh] {
     @displayed() == (old self).displayed()
+      and @last_picture == old @last_picture
       and identical(@rate, old @rate)
       and @next_refresh == old @next_refresh
   }
@@ -428,6 +437,14 @@ pub fn Pacer.refresh(edit self, now: Duration) -> Refresh {
     @schedule.next_number() % min((old self).interval(), @settings.rate.camera_interval) == 0
   }
 
+  // Two pictures are never fewer refreshes apart than the fastest interval.
+  claim if result is :shown(shown) {
+    shown.at.micros() == (old @schedule).time_of(@last_picture)
+      and (@now == end_of_time or @last_picture - old @last_picture >= @rate.fastest_interval)
+  } else {
+    @last_picture == old @last_picture
+  }
+
   // Only a pulse moves a refresh.
   claim @next_refresh == end_of_time or @schedule.agrees_with(old @schedule)
 
@@ -513,6 +530,7 @@ pub fn Pacer.refresh(edit self, now: Duration) -> Refresh {
   @now = max(@now, now)
   if @now < @next_refresh { return :not_due }
   at = @schedule.latest_refresh(@now)
+  spec at_number = @schedule.number_at(@now)
   slept_through = @schedule.turn_from(at, @rate.interval)
 
   // A change of rate doesn't move this, since a frame may already be on its way to it.
@@ -544,6 +562,7 @@ pub fn Pacer.refresh(edit self, now: Duration) -> Refresh {
   )
 
   @chain.show(number)
+  @last_picture = proof_only(at_number)
   :shown(displayed)
 }
 
@@ -616,6 +635,15 @@ spec fn Pacer.is_right_to_show(self, number: Int, previous: Int, at: Duration) -
 spec fn Pacer.is_ready(self, number: Int, at: Duration) -> Bool {
   slot = @slot_of(number)
   number <= @chain.drawn and max(slot.drawn_at, slot.show_at) <= at
+}
+
+// The interval films evenly and lasts the shortest frame time, and no shorter one does both.
+spec fn Settings.is_fastest(self, interval: Int) -> Bool {
+  @permits(interval) and every shorter in 1..interval { not @permits(shorter) }
+}
+
+spec fn Settings.permits(self, interval: Int) -> Bool {
+  @rate.films_evenly(interval) and @period.micros() * interval >= @min_frame_time.micros()
 }
 
 // The period is too short for a frame's budget to reach the end of time.

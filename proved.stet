@@ -36,7 +36,9 @@ fn record(edit rate: Rate, event: Event) {
 }
 
 // Returns how the last event changes the interval, whatever came before it.
-pub fn last_change(rules: RateRules, events: [Event]) -> Change {
+pub fn last_change(rules: RateRules, fastest_interval: Count, events: [Event]) -> Change {
+  proved require rules.films_evenly(fastest_interval) and fastest_interval <= rules.max_interval
+  claim fastest_interval <= result.after <= rules.max_interval
   claim result.after == result.before
     or rules.is_one_step(min(result.before, result.after), max(result.before, result.after))
   claim (result.after > result.before)
@@ -45,7 +47,7 @@ pub fn last_change(rules: RateRules, events: [Event]) -> Change {
     ends_with_spare_frames(events, rules.spare_frames_to_recover)
   }
 
-  var rate = Rate(rules), before = rate.interval
+  var rate = Rate(rules, fastest_interval), before = rate.interval
   for at, event in events {
     invariant rate.miss_run
       == if miss_run(rules, events[..at]) < rules.misses_to_drop {

@@ -101,6 +101,9 @@ pub fn Rate.slower_interval(self) -> Count { @rules.slower_than(@interval) }
 
 // The interval that a recovery leads to. The fastest stays as it is.
 pub fn Rate.faster_interval(self) -> Count {
+  claim @fastest_interval <= result <= @interval
+  claim if @interval > @fastest_interval { @rules.is_one_step(result, @interval) }
+
   if @interval == @fastest_interval { @interval } else { @rules.faster_than(@interval) }
 }
 
