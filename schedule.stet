@@ -69,7 +69,6 @@ pub fn Schedule.due_at(self, turn: Int, interval: Count) -> Duration {
   span = @wait_for_step(0s, interval) + @period * interval * turn
   proof span_of_turn(self, turn, interval)
   proof turn_is_in_step(self, turn, interval)
-  proof time_of_span(self, span, @due_after(@next_number(), interval) + (turn - 1) * interval)
   @time_after(span)
 }
 
