@@ -32,10 +32,11 @@ test "no order of calls or times breaks the pacer" (
   mode: Mode,
   calls: List<(Call, Duration)>,
 ) {
-  var pacer = Pacer(Settings { period, margin, mode, history: 2 })
+  var pacer =
+    Pacer(Settings { period, margin, mode, history: 2, min_frame_time: period * each(0, 3) })
   if each(false, true) {
     for call in whole_frame { pacer.make(call, 0s) }
-    pacer.make(:refresh, period * 2)
+    pacer.make(:refresh, pacer.next_refresh * 2)
   }
 
   for (call, now) in calls { pacer.make(call, now) }
