@@ -133,8 +133,9 @@ test "steady work that fits a held rate misses nothing from the start, and keeps
   expect stage.missed_at == [] and stage.shown.size == 28
   expect stage.shown.all(shown => shown.at == shown.frame.show_at)
 
-  // The first two frames start before both stages have been measured.
-  expect stage.shown[2..].all(shown => shown.delay() <= total)
+  // Until the first frame has been drawn, starts are planned by a guess.
+  measured_at = load.simulate + load.draw
+  expect stage.shown.all(shown => shown.frame.started_at <= measured_at or shown.delay() <= total)
 }
 
 // Random loads and pulses with a display that oversleeps, and then light work.

@@ -154,7 +154,10 @@ test "pulses cost no refresh at a held rate, from the first picture on" (seed: u
   pester(edit stage, edit rng, pull: each(-1, 0, 1), time: 1s, load)
   expect stage.missed_at == [] and stage.intervals == [interval] and stage.shown.size >= 20
   expect stage.shown.all(shown => shown.at == shown.frame.show_at)
-  expect stage.shown[2..].all(shown => shown.delay() <= total)
+
+  // Until the first frame has been drawn, starts are planned by a guess.
+  measured_at = load.simulate + load.draw
+  expect stage.shown.all(shown => shown.frame.started_at <= measured_at or shown.delay() <= total)
 }
 
 test "pulses cost no refresh at the slowest rate, or while it recovers" (seed: u32) {
