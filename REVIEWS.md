@@ -37,3 +37,50 @@ Each of these follows NOTES.md or README.md, or could fairly be meant, but could
 - **A held rate can be much slower than asked.** 35 ms gives 60 ms, with a period of 10 ms and a `camera_interval` of 6. This is NOTES.md's open question.
 
 NOTES.md also says that a queueing GPU whose drawings take exactly a frame's time may start early for good. That didn't show in 36 tries, each with two hitches in a row.
+
+## 2027-01-09, at 945e62a
+A second look, where the review above didn't go, and written the same way. Its bug is still there.
+
+### What was tried
+- Real threads: stages inside `tasks.isolated`, pictures up to 8K, and a display that hangs. These found bugs 1 and 3.
+- Steady loads in steps of 1 ms, from the start and after a cut from a light scene, to see which rate each ends at. These found bug 2.
+- 6,000 chains on real threads, resized as they ran, and ended by a close, a failure, a panic or a deadline, some with a stage that joins late. None hung or showed a wrong pixel. In five more, each buffer's `cleanup` ran exactly once, through a resize and a panic in each stage.
+- About 47,000 random settings with steady work, checked for delay as well as misses. Just one trailed by too much, and that was NOTES.md's exception for a queueing GPU.
+- About 38,000 uneven patterns with pulses, stalls and a late display, leaving out three buffers with newest-only display. All settled.
+- Random jitter, overload at a held rate, slow allocations after a resize, and cameras with up to 20 refreshes in a frame.
+
+### Bug 1: a stage that's guarded against panics copies every picture
+Run README.md's three threads with each stage inside `tasks.isolated`, as tests/threads.tests does so that a panic won't end the program. The buffer is a `unique type` that holds a `List<u32>` of the frame's size. The work is sleeps of 2 + 3 ms. The figures are for 5 s, after 12 s to settle, on four cores, and each isolated size was run twice.
+- Right: the full rate and a delay of about 6 ms at any size, since README.md says that a buffer is "never copied". That's what every size gets without `isolated`, and what 16 x 16 gets with it.
+- Got:
+
+| Size | Interval | Shown, of 300 | Mean delay | Longest wait in `Wall.now()` |
+|-|-|-|-|-|
+| 1920 x 1080 | 1 | 299 and 300 | 11 and 14 ms | 3 ms |
+| 3840 x 2160 | **2 and 3** | 150 and 100 | **33 and 43 ms** | 20 ms |
+| 7680 x 4320 | **4** | 31, with over 50 missed | **217 and 235 ms** | 134 ms |
+
+At 4K, `perf` puts 97% of the CPU time in `runtime.move_bytes`. At 8K, isolating any one stage is enough for a quarter of the rate. The camera's thread would wait too, in `Wall.pulse(Wall.now())`. A program that adds the package gets no warning, though `stet check` of the same caller inside the package gives `repeated-copy` at threads.stet:191.
+
+### Bug 2: steady work on an overlapping GPU ends at half the rate that it fits
+Use README.md's 50 Hz wall, with `period: 20ms` and `camera_interval: 2`. Every frame takes 6 + 36 ms from the start, and each drawing begins as soon as it's simulated, even if another is out.
+- Right: three misses, and then an interval of 2, with about 1,499 pictures. The work fits that rate, so by rule 6 it misses nothing more. That's what happens with queued display, or with a GPU that queues or draws one at a time. Four buffers miss once more, and stay at 2.
+- Got: an interval of 2 at 240 ms, more misses at 360, 440 and 520 ms, and then **an interval of 4 for good, with 754 pictures**.
+
+At the default period, 70 loads of whole milliseconds end too slow in this way, such as 5 + 30 ms. With every setting at its default, 48 do, such as 6 + 45 ms, which ends at 4 and fits 3.
+
+This needs three buffers and newest-only display, as the earlier bug does, but no uneven work, hitch or change of scene. So try it separately after that's fixed. Try these two cuts as well, which look like the earlier bug and need no overlap. Each follows 5 s of 2 + 3 ms.
+- A steady 9 + 15 ms ends at half rate for good, where queued display keeps the full rate.
+- With `camera_interval: 2`, a steady 6 + 29 ms ends at an interval of 4, where queued display ends at 2.
+
+### Bug 3: a take that ends with the wall frozen reports no misses
+On real threads, use `period: 20ms`, `margin: 5ms` and no work. The display's `show` blocks for 3 s at frame 50, which is about 1 s in. Another thread calls `Wall.close()` at 3 s, and the report is read once all the stages have ended.
+- Right: about 100 missed, for the 2 s before the close. Rule 7 counts every due refresh, and NOTES.md says that those which the display sleeps through are all reported as missed.
+- Got: **50 shown, 0 missed, 0 late**, so the take looks clean.
+
+With `take_report()` at 3 s in place of the close, that report also has 0 missed. The next has all 149, so they're charged to the wrong take.
+
+### For the owner to decide
+- **A slightly heavier frame that comes every second or so misses every time.** Frames take 2 + 3 ms, but every 60th takes 2 + 5 ms. That misses 59 refreshes in a minute, and every 31st misses 116, while every 30th misses 1. A held half rate does the same, with 29 misses for every 50th, though the frame uses 7 of its 40 ms. The history forgives its one slowest sample, as NOTES.md says.
+- **A small overload at the slowest rate costs many pictures.** With the rate fixed at 40 ms, 2 + 41 ms shows 1,000 of 1,500 pictures, where 1,463 could be drawn. 2 + 45 ms shows 750, where 1,333 could be. More buffers or queued display don't help. The pictures that are shown stay fresh.
+- **A fast wall at a slow rate may never lock, if its period is only close.** Take a camera at 23.976 fps, `period: 2083us`, a `camera_interval` of 20, and an interval held at 40. The error still reaches half a camera frame after four minutes. So it does at `period: 4167us`, with 10 and 20, work of 2 + 81.34 ms and pulses given 4 ms late. There, `period: 4171us` locks. README.md says that the period "only has to be close", but not how close.
