@@ -1,0 +1,85 @@
+// Work whose frames differ, by turns or after a hitch or a cut, though they fit the rate.
+
+import framepace { Frame, Mode, RateRules, Settings }
+import ./rehearsal { Gpu, Rehearsal, Work, work }
+
+const held = Settings { period: 20ms, min_frame_time: 40ms, rate: RateRules { max_interval: 2 } }
+
+fn after_a_minute(
+  settings: Settings,
+  gpu: Gpu = :one_at_a_time,
+  load: fn(Frame) -> Work,
+) -> Rehearsal {
+  var stage = Rehearsal(Settings { ..settings, mode: each(Mode.all) })
+  stage.gpu = gpu
+  stage.run(1m, load)
+  stage
+}
+
+// The pattern begins with frame 1.
+fn repeating(pattern: [Work], frame: Frame) -> Work { pattern[(frame.number - 1) % pattern.size] }
+
+fn light_until(cut: Duration, then: Work, frame: Frame) -> Work {
+  if frame.started_at < cut { work(2ms, 3ms) } else { then }
+}
+
+test "light and heavy frames by turns don't cost a held take its pictures" {
+  stage = after_a_minute(held, frame => repeating([work(10ms, 10ms), work(25ms, 25ms)], frame))
+  expect stage.missed_at.size <= 3 and stage.missed_at.all(at => at <= 1s)
+}
+
+test "a held take settles after a cut to a heavier scene" {
+  stage = after_a_minute(held, frame => light_until(10s, work(25ms, 25ms), frame))
+  expect stage.missed_at.size <= 3 and stage.shown.last()?.delay() == 51ms
+}
+
+const two_frames: List<Work> = [work(15ms, 5ms), work(10ms, 15ms)]
+
+const five_frames: List<Work> = [
+  work(9ms, 3ms),
+  work(10ms, 11ms),
+  work(1ms, 3ms),
+  work(16ms, 1ms),
+  work(14ms, 16ms),
+]
+
+test "uneven work settles at a fixed rate, on any GPU" {
+  settings = Settings { period: 20ms, rate: RateRules { max_interval: 1 } }
+  pattern = each(two_frames, five_frames)
+  stage = after_a_minute(settings, each(Gpu.all), frame => repeating(pattern, frame))
+  expect stage.missed_at.count(at => at > 1s) == 0
+}
+
+test "one hitch among light and heavy frames costs one refresh" {
+  stage = after_a_minute(Settings {}, frame => match frame.number {
+    600 => work(15ms, 25ms)
+    number if number % 20 == 10 => work(5ms, 5ms)
+    else => work(15ms, 10ms)
+  })
+
+  expect stage.missed_at.size == 1 and stage.intervals == [1]
+  expect stage.shown.last()?.delay() == 26ms
+}
+
+test "light and heavy frames by turns keep the full rate" {
+  pattern = [work(5ms, 5ms), work(15ms, 10ms)]
+  expect after_a_minute(Settings {}, frame => repeating(pattern, frame)).intervals == [1]
+}
+
+test "a cut to a heavier scene that fits keeps the full rate" {
+  stage = after_a_minute(Settings {}, frame => light_until(5s, work(9ms, 15ms), frame))
+  expect stage.intervals == [1] and stage.shown.last()?.delay() == 25ms
+}
+
+test "a cut to a scene that fits half the rate drops just one step" {
+  settings = Settings { rate: RateRules { camera_interval: 2 } }
+  stage = after_a_minute(settings, frame => light_until(5s, work(6ms, 29ms), frame))
+  expect stage.intervals == [1, 2]
+}
+
+test "steady drawings that overlap end at the rate that they fit" {
+  filmed = Settings { period: 20ms, rate: RateRules { camera_interval: 2 } }
+  stage = after_a_minute(filmed, :overlapping, _ => work(6ms, 36ms))
+  expect stage.intervals == [1, 2] and stage.shown.last()?.delay() == 43ms
+  expect after_a_minute(Settings {}, :overlapping, _ => work(6ms, 45ms)).intervals == [1, 2, 3]
+}
