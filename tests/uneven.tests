@@ -1,6 +1,7 @@
 // Work whose frames differ, by turns or after a hitch or a cut, though they fit the rate.
 
 import framepace { Frame, Mode, RateRules, Settings }
+import random
 import ./rehearsal { Gpu, Rehearsal, Work, work }
 
 const held = Settings { period: 20ms, min_frame_time: 40ms, rate: RateRules { max_interval: 2 } }
@@ -82,4 +83,62 @@ test "steady drawings that overlap end at the rate that they fit" {
   stage = after_a_minute(filmed, :overlapping, _ => work(6ms, 36ms))
   expect stage.intervals == [1, 2] and stage.shown.last()?.delay() == 43ms
   expect after_a_minute(Settings {}, :overlapping, _ => work(6ms, 45ms)).intervals == [1, 2, 3]
+}
+
+// Times are often round, since work that takes exactly a frame's time has the least room.
+fn any_work_that_fits(edit rng: random.Rng, settings: Settings) -> Work {
+  frame_time = settings.period * settings.rate.max_interval
+  steps = [2, 10, 100][rng.below(3)]
+  loop {
+    (simulate, draw) = (rng.between(0, steps), rng.between(1, steps))
+    load = work(frame_time * simulate / steps, frame_time * draw / steps)
+    if load.simulate + load.draw + settings.margin <= frame_time * (settings.buffers - 1) {
+      return load
+    }
+  }
+}
+
+test "whatever came before, work that repeats and fits ends with every picture on time" (
+  seed: u32,
+) {
+  var rng = random.new(seed)
+  (interval, length) = (rng.between(1, 2), rng.between(1, 6))
+  settings = Settings {
+    period: 10ms,
+    buffers: each(2, 3, rng.between(4, 6)),
+    mode: each(Mode.all),
+    margin: 500us * rng.below(5),
+    history: 2 * length + rng.below(9),
+    rate: RateRules { max_interval: interval },
+    min_frame_time: 10ms * interval,
+  }
+
+  var stage = Rehearsal(settings)
+  stage.gpu = each(Gpu.all)
+  stage.run(200ms * rng.below(2), _ => work(1ms * rng.below(30), 1ms * rng.below(30)))
+  pattern = List.filled_by(length, _ => any_work_that_fits(edit rng, settings))
+  stage.run(3s, frame => repeating(pattern, frame))
+  expect stage.missed_at.filter(at => at >= 2s) == [] and stage.shown_since(2s).size >= 50
+  expect stage.shown_since(2s).all(shown => shown.at == shown.frame.show_at)
+}
+
+test "steady work ends at no slower a rate than with queued display, even after a cut" (seed: u32) {
+  var rng = random.new(seed)
+  settings = Settings {
+    period: [16667us, 20ms][rng.below(2)],
+    buffers: each(3, 4),
+    rate: RateRules { camera_interval: rng.between(1, 2) },
+  }
+
+  (gpu, cut) = (each(Gpu.all), each(0s, 2s))
+  load = work(1ms * rng.below(41), 1ms * rng.below(61))
+  var intervals = List<Int>()
+  for mode in [Mode.newest_only, Mode.queued] {
+    var stage = Rehearsal(Settings { ..settings, mode })
+    stage.gpu = gpu
+    stage.run(cut + 4s, frame => light_until(cut, load, frame))
+    intervals.push(stage.pacer.interval())
+  }
+
+  expect intervals[0] <= intervals[1]
 }
