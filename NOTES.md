@@ -36,6 +36,9 @@
 - The pacer isn't told whether the GPU queues drawings or overlaps them. If several were out, a drawing counts from when the one before it finished, but as no quicker than the faster of the last two that had nothing ahead of them, if it was out for that long. If none has been drawn alone for `history` + `buffers` frames, a late one counts for all the time that it was out, and as one of those two. One that finishes exactly at its refresh isn't late. So after two hitches in a row, or while it's overloaded, a GPU that only queues may be charged too much, and starts early, until a frame is drawn alone. That never comes if its drawings take exactly a frame's time.
 - An unmeasured stage is assumed to take a whole frame's time at the fastest interval, so the first picture is meant for the second due refresh.
 - A frame is aimed past a refresh only if even the fastest recent times couldn't meet it, or an earlier frame needs it. One time alone may be a stall, so a `history` of 1 counts as 2 for this. Once a stage's times count, if all those that are remembered are slow, the next frame is aimed that far ahead too, and waits for its refresh. Each frame is meant for a later refresh than the one before.
+- With queued display, each frame in flight needs a due refresh. With newest-only, the last one needs the first due refresh by which it's expected to be drawn, even if that's late. It needs none if the last drawing took over a frame's time, or the current one has already. Nor does it once it's drawn, unless drawing's times count, and the predictions and the margin come to over a frame's time.
+- The drawings ahead of a frame are expected to take the fastest recent time, except until `history` more have followed a near miss. Then it's the predicted time, or a frame's time until drawing's times count. But the fastest stays if the prediction is over a frame's time, or is under a last lone drawing that wasn't.
+- A near miss is a frame that's drawn after its refresh, by two frames' time at most. For the first frame in each buffer, that's from its start, and its work has to fit, leaving out the margin.
 - A pulse's error is its time less that of the nearest shutter refresh, taking the refreshes as a period apart on both sides of the next due one, even before time 0. Exactly halfway, it's positive. The refreshes move by that error, but by no more than `max_move_percent` of the period, rounded down to a microsecond.
 - A refresh is promised if it's the next due one, if a started frame is meant for it, or if the latest answer told the simulation to wait for it. A move lengthens or shortens just the gap after the last promised refresh, and all later refreshes follow.
 - One move waits at a time. Until the next due refresh is one that has moved, further pulses move nothing, though the report counts them and their errors. A move of zero doesn't wait.

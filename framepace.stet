@@ -139,6 +139,8 @@ pub type Pacer {
   lone_drawing_times: (Duration, Duration) = (0s, 0s),
   // The last frame that was drawn with nothing ahead of it.
   last_drawn_alone: Size = 0,
+  // The last frame that was drawn late, but no later than work that fits the rate can be.
+  last_near_miss: Size? = none,
   // The number of the refresh that showed the latest picture.
   last_picture: ProofOnly<Int> = proof_only(0),
 }
@@ -399,6 +401,7 @@ pub fn Pacer.signal_drawn(edit self, frame: Int, now: Duration) fails WrongFrame
   if not slot.may_overlap { @last_drawn_alone = frame }
   @drawing_times.record(took)
   @last_drawn_at = @now
+  if @is_near_miss(frame) { @last_near_miss = frame }
 }
 
 // Decides what the latest refresh shows. A frame that finished after that refresh waits for the
@@ -740,7 +743,8 @@ fn Pacer.frame_to_show(self, at: Duration) -> Size? {
 }
 
 // The refresh to aim the next frame at. This hopes for the best and `lead` fears the worst, so a
-// few slow frames make work start sooner, but never make it give up a refresh that it might meet.
+// few slow frames make work start sooner, but a frame only gives up a refresh that it might meet to
+// one that's ahead of it.
 fn Pacer.first_reachable_refresh(self, start: Duration) -> Duration {
   claim result >= @now and (result > @last_show_at or result == end_of_time)
   claim @schedule.keeps(result) and @schedule.is_due_in_step(result, @rate.interval)
@@ -753,9 +757,7 @@ fn Pacer.first_reachable_refresh(self, start: Duration) -> Duration {
     turn = max(turn, @schedule.turn_from(@last_show_at, @rate.interval) + 1)
   }
 
-  // Each queued frame takes a turn, even a late one. Aiming past them keeps a hitch from leaving a
-  // backlog that never drains.
-  if @settings.mode == :queued { turn = max(turn, @chain.started - @chain.shown) }
+  turn = max(turn, @turns_left_to_others(start))
   proof schedule.turns_are_in_order(
     @schedule,
     @schedule.turn_from(earliest, @rate.interval),
@@ -769,6 +771,61 @@ fn Pacer.first_reachable_refresh(self, start: Duration) -> Duration {
     @rate.interval,
   )
   @schedule.due_at(turn, @rate.interval)
+}
+
+// How many of the coming turns are left to the frames in flight, even if those are late.
+fn Pacer.turns_left_to_others(self, start: Duration) -> Int {
+  // Each queued frame takes a turn. Aiming past them keeps a hitch from leaving a backlog that
+  // never drains.
+  if @settings.mode == :queued { return @chain.started - @chain.shown }
+
+  ready_at = @last_frame_ready_at(start) else return 0
+  @schedule.turn_from(ready_at, @rate.interval) + 1
+}
+
+// When newest-only display should expect the last frame in flight, or none if the next may overtake
+// it.
+//
+// A frame that's overtaken is discarded, and leaves none on its way to the following refresh. Work
+// that needs more than a frame's time then misses that one, and can be overtaken in turn, for good.
+fn Pacer.last_frame_ready_at(self, start: Duration) -> Duration? {
+  if @chain.shown == @chain.simulated or @is_drawing_too_slow(start) { return none }
+  if @chain.drawn < @chain.simulated { return @drawing_free_at(start, @expected_drawing()) }
+  needs_head_start = @chain.drawn > @chain.buffers and @lead() > @frame_time()
+  if needs_head_start { @last_drawn_at } else { none }
+}
+
+// Whether the last drawing took more than a frame's time, or the current one has already.
+fn Pacer.is_drawing_too_slow(self, now: Duration) -> Bool {
+  (@chain.drawn >= 1 and @slot(@chain.drawn).cost.drawing > @frame_time())
+    or (@chain.drawn < @chain.simulated and now - @drawing_since(@chain.drawn + 1) > @frame_time())
+}
+
+// How long to expect of each drawing that's ahead of the next frame. Expecting too much leaves a
+// refresh empty, so this hopes for the best unless that has lately failed.
+fn Pacer.expected_drawing(self) -> Duration {
+  hoped = @hoped_for(@drawing_times, timed: @chain.drawn)
+  near_miss = @last_near_miss else return hoped
+  if @chain.drawn - near_miss > @settings.history { return hoped }
+  if @chain.drawn <= @chain.buffers { return @frame_time() }
+
+  // A prediction that's too slow for the rate may be from a stall. One that's quicker than the last
+  // lone drawing may be short, and then a frame that waited for a later refresh would miss that
+  // too.
+  feared = @drawing_times.safe()
+  is_short = feared < @lone_drawing_times.1 <= @frame_time()
+  if feared > @frame_time() or is_short { hoped } else { feared }
+}
+
+// Whether the drawing that has just finished is late, but no later than work that fits can be. A
+// slow start says nothing about what follows, so the first frame in each buffer has to fit itself.
+fn Pacer.is_near_miss(self, number: Size) -> Bool {
+  proved require number >= 1
+
+  slot = @slot(number)
+  if @now <= slot.show_at { return false }
+  if number > @chain.buffers { return @now - slot.show_at <= @frame_time() * 2 }
+  @now - slot.started_at <= @frame_time() * 2 and @fits(slot.cost, 0s, @frame_time())
 }
 
 // The least time that it's reasonable to hope for, from a stage that has been timed so many times.
@@ -803,12 +860,11 @@ fn Pacer.lead(self) -> Duration {
   @simulation_times.safe() + @drawing_times.safe() + margin
 }
 
-// The soonest that drawing could finish the frames that are already simulated, if each takes
-// `fastest`.
-fn Pacer.drawing_free_at(self, now: Duration, fastest: Duration) -> Duration {
+// When drawing would finish the frames that are already simulated, if each takes `time`.
+fn Pacer.drawing_free_at(self, now: Duration, time: Duration) -> Duration {
   waiting = @chain.simulated - @chain.drawn
   if waiting == 0 { return now }
-  max(now, @drawing_since(@chain.drawn + 1) + fastest) + fastest * (waiting - 1)
+  max(now, @drawing_since(@chain.drawn + 1) + time) + time * (waiting - 1)
 }
 
 // How long the drawing that has just finished counts as having taken.

@@ -72,7 +72,12 @@ test "around one hitch, handing frames to a queue early changes nothing" (seed: 
   var plain = rehearse(settings, :one_at_a_time), early = rehearse(settings, :queueing)
   plain.run(1s, frame => loads[frame.number % loads.size])
   early.run(1s, frame => loads[frame.number % loads.size])
-  if settings.mode == :newest_only { expect early.most_drawings_out > 1 }
+
+  // At a slower rate, the hitch may be over before another frame is due to start.
+  if settings.mode == :newest_only and settings.rate.max_interval == 1 {
+    expect early.most_drawings_out > 1
+  }
+
   expect early.shown == plain.shown and early.missed_at == plain.missed_at
 }
 

@@ -19,12 +19,15 @@ type Model {
   drawn_at: List<Duration> = [],
   simulation_times: List<Duration> = [],
   drawing_times: List<Duration> = [],
+  was_near_miss: List<Bool> = [],
   // Whether each frame was handed over while an earlier one was still out.
   had_company: List<Bool> = [],
   lone_drawing_times: List<Duration> = [0s],
 }
 
 fn Model.guess(self) -> Duration { @settings.period * fastest_interval(@settings) }
+
+fn Model.frame_time(self) -> Duration { @settings.period * @pacer.interval() }
 
 fn Model.hoped_for(self, times: [Duration]) -> Duration {
   if not times.is_empty() and times.size <= @settings.buffers { return 0s }
@@ -43,25 +46,54 @@ fn Model.current_drawing_began(self) -> Duration {
   max(@simulated_at[@drawn_at.size], @drawn_at.last() else 0s)
 }
 
-// When a frame that starts at `start` is drawn, if all the work goes as fast as it ever has lately.
-fn Model.soonest_finish(self, start: Duration) -> Duration {
-  drawing = @hoped_for(@drawing_times)
+// When the frames that are simulated by `start` are drawn, if each takes this long.
+fn Model.all_drawn_at(self, start: Duration, drawing: Duration) -> Duration {
   var free_at = start
   for ahead in 0..@simulated_at.size - @drawn_at.size {
     free_at = max(start, drawing + if ahead == 0 { @current_drawing_began() } else { free_at })
   }
 
-  max(start + @hoped_for(@simulation_times), free_at) + drawing
+  free_at
+}
+
+// When a frame that starts at `start` is drawn, if all the work goes as fast as it ever has lately.
+fn Model.soonest_finish(self, start: Duration) -> Duration {
+  drawing = @hoped_for(@drawing_times)
+  max(start + @hoped_for(@simulation_times), @all_drawn_at(start, drawing)) + drawing
+}
+
+fn Model.lead(self) -> Duration {
+  @allowed_for(@simulation_times) + @allowed_for(@drawing_times) + @margin()
+}
+
+// Newest-only display leaves the first due refresh from this time to the last frame in flight.
+fn Model.last_frame_expected_at(self, start: Duration) -> Duration? {
+  if @settings.mode == :queued or @pacer.displayed() == @frames.size { return none }
+  frame_time = @frame_time()
+  if (@drawing_times.last() else 0s) > frame_time { return none }
+  do_times_count = @drawing_times.size > @settings.buffers
+  if @drawn_at.size == @frames.size {
+    return if do_times_count and @lead() > frame_time { @drawn_at.last() } else { none }
+  }
+
+  if start > @current_drawing_began() + frame_time { return none }
+  has_missed = @was_near_miss.last_items(@settings.history + 1).has(true)
+  allowed = if do_times_count { @allowed_for(@drawing_times) } else { frame_time }
+  is_short = allowed < (@lone_drawing_times.last() else 0s) <= frame_time
+  is_wary = has_missed and allowed <= frame_time and not is_short
+  @all_drawn_at(start, if is_wary { allowed } else { @hoped_for(@drawing_times) })
 }
 
 // The first due refresh that the frame could meet, and that no earlier frame needs.
 fn Model.aim(self, start: Duration) -> Duration {
   var number = @refreshes.due, previous: Duration? = none
   var queue = if @settings.mode == :queued { @frames.size - @pacer.displayed() } else { 0 }
+  expected_at = @last_frame_expected_at(start)
   loop {
     refresh = @refreshes.time_of(number)
     is_needed = queue > 0
       or @frames.any(frame => frame.show_at >= refresh or frame.show_at > (previous else refresh))
+      or (expected_at is some(time) and time > (previous else -forever))
     if not is_needed and refresh >= max(@now, @soonest_finish(start)) { return refresh }
     previous = refresh
     number = @refreshes.due_after(number, @pacer.interval())
@@ -91,7 +123,7 @@ fn Model.try_start(edit self) -> Start {
   has_waited = @told_to_wait_until is some(time) and time <= @now
   start = if has_waited { @told_to_wait_until else @now } else { @now }
   show_at = @aim(start)
-  latest = show_at - @margin() - @allowed_for(@drawing_times) - @allowed_for(@simulation_times)
+  latest = show_at - @lead()
   if not has_waited and @now < latest {
     @told_to_wait_until = latest
     @told_to_wait_for = show_at
@@ -114,6 +146,15 @@ fn Model.try_start(edit self) -> Start {
   :go(frame)
 }
 
+fn Model.is_near_miss(self, frame: Frame, drawing: Duration) -> Bool {
+  simulation = @simulation_times[frame.number - 1]
+  fits = max(simulation, drawing) <= @frame_time()
+    and simulation + drawing <= @frame_time() * (@settings.buffers - 1)
+  is_first_in_buffer = frame.number <= @settings.buffers
+  deadline = @frame_time() * 2 + if is_first_in_buffer { frame.started_at } else { frame.show_at }
+  frame.show_at < @now <= deadline and (fits or not is_first_in_buffer)
+}
+
 fn Model.finish_drawing(edit self) {
   var time = @now - @current_drawing_began()
   lately = @had_company[..@drawn_at.size + 1].last_items(@settings.history + @settings.buffers + 1)
@@ -127,6 +168,7 @@ fn Model.finish_drawing(edit self) {
     @lone_drawing_times.push(time)
   }
 
+  @was_near_miss.push(@is_near_miss(@frames[@drawn_at.size], time))
   @drawing_times.push(time)
   @drawn_at.push(@now)
 }

@@ -85,6 +85,13 @@ test "steady drawings that overlap end at the rate that they fit" {
   expect after_a_minute(Settings {}, :overlapping, _ => work(6ms, 45ms)).intervals == [1, 2, 3]
 }
 
+// The second heavy drawing overlaps the first, and counts as 32 ms.
+test "a cut to drawings that look quicker than they are drops just one step" {
+  filmed = Settings { period: 20ms, rate: RateRules { camera_interval: 2 } }
+  stage = after_a_minute(filmed, :overlapping, frame => light_until(3s, work(32ms, 36ms), frame))
+  expect stage.intervals == [1, 2] and stage.shown.last()?.delay() == 69ms
+}
+
 // Times are often round, since work that takes exactly a frame's time has the least room.
 fn any_work_that_fits(edit rng: random.Rng, settings: Settings) -> Work {
   frame_time = settings.period * settings.rate.max_interval
@@ -122,7 +129,10 @@ test "whatever came before, work that repeats and fits ends with every picture o
   expect stage.shown_since(2s).all(shown => shown.at == shown.frame.show_at)
 }
 
-test "steady work ends at no slower a rate than with queued display, even after a cut" (seed: u32) {
+// Queued display may keep up a rate that the work doesn't fit, on a GPU that overlaps drawings.
+test "steady work ends at a rate that it fits if queued display does, even after a cut" (
+  seed: u32,
+) {
   var rng = random.new(seed)
   settings = Settings {
     period: [16667us, 20ms][rng.below(2)],
@@ -140,5 +150,6 @@ test "steady work ends at no slower a rate than with queued display, even after 
     intervals.push(stage.pacer.interval())
   }
 
-  expect intervals[0] <= intervals[1]
+  frame_time = settings.period * intervals[1]
+  if max(load.simulate, load.draw) <= frame_time { expect intervals[0] <= intervals[1] }
 }
