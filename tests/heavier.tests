@@ -1,0 +1,44 @@
+// A frame that's heavier than the rest, and that may come again.
+
+import framepace { Mode, RateRules, Settings }
+import ./rehearsal { Rehearsal, Work, work }
+
+const held = Settings { period: 20ms, min_frame_time: 40ms, rate: RateRules { max_interval: 2 } }
+
+fn after_a_minute(settings: Settings, heavier: Work, is_heavier: fn(Int) -> Bool) -> Rehearsal {
+  var stage = Rehearsal(Settings { ..settings, mode: each(Mode.all) })
+  stage.run(1m, frame => if is_heavier(frame.number) { heavier } else { work(2ms, 3ms) })
+  stage
+}
+
+test "a slightly heavier frame that keeps coming is allowed for, in either stage" {
+  (settings, one_in, heavier) = each(
+    (Settings {}, 60, work(2ms, 5ms)),
+    (Settings {}, 31, work(2ms, 5ms)),
+    (Settings {}, 60, work(4ms, 3ms)),
+    (held, 50, work(2ms, 5ms)),
+  )
+
+  stage = after_a_minute(settings, heavier, number => number % one_in == 0)
+  expect stage.missed_at.size <= 2 and stage.shown.last()?.delay() == 8ms
+}
+
+test "a lone heavier frame costs one refresh, and is then forgiven" {
+  stage = after_a_minute(Settings {}, work(2ms, 5ms), number => number == 600)
+  expect stage.missed_at.size == 1 and stage.pacer.displayed() > 3000
+  expect stage.shown.all(shown => shown.frame.number < 602 or shown.delay() == 6ms)
+}
+
+test "a frame that's too slow for the rate is forgiven each time that it comes" {
+  stage = after_a_minute(Settings {}, each(work(2ms, 18ms), work(18ms, 3ms)), n => n % 60 == 0)
+  expect stage.intervals == [1]
+  later = stage.shown.filter(shown => shown.frame.number > 60 and shown.frame.number % 60 > 2)
+  expect later.size > 3000 and later.all(shown => shown.delay() == 6ms)
+}
+
+test "heavier frames that are further apart each miss, unless the history or the margin is longer" {
+  (settings, misses) =
+    each((Settings {}, 58), (Settings { history: 61 }, 2), (Settings { margin: 2ms }, 0))
+  stage = after_a_minute(settings, work(2ms, 5ms), number => number % 61 == 0)
+  expect stage.missed_at.size == misses
+}
