@@ -1,7 +1,8 @@
 // A frame that's heavier than the rest, and that may come again.
 
 import framepace { Mode, RateRules, Settings }
-import ./rehearsal { Rehearsal, Work, work }
+import random
+import ./rehearsal { Gpu, Rehearsal, Work, work }
 
 const held = Settings { period: 20ms, min_frame_time: 40ms, rate: RateRules { max_interval: 2 } }
 
@@ -41,4 +42,37 @@ test "heavier frames that are further apart each miss, unless the history or the
     each((Settings {}, 58), (Settings { history: 61 }, 2), (Settings { margin: 2ms }, 0))
   stage = after_a_minute(settings, work(2ms, 5ms), number => number % 61 == 0)
   expect stage.missed_at.size == misses
+}
+
+test "a heavier frame that fits is on time from its third coming, at any gaps within the history" (
+  seed: u32,
+) {
+  var rng = random.new(seed)
+  settings = Settings {
+    period: 10ms,
+    buffers: rng.between(3, 5),
+    mode: each(Mode.all),
+    history: rng.between(1, 30),
+    rate: RateRules { max_interval: 1 },
+  }
+
+  usual = work(100us * rng.below(25), 100us * rng.between(1, 25))
+  extra = 100us * rng.between(1, 40)
+  heavier = each(work(usual.simulate + extra, usual.draw), work(usual.simulate, usual.draw + extra))
+  var numbers: List<Int> = [rng.between(1, 40)]
+  for at in 0..8 {
+    numbers.push(numbers[at] + [settings.history, rng.between(1, settings.history)][rng.below(2)])
+  }
+
+  var stage = Rehearsal(settings)
+  stage.gpu = Gpu.all[rng.below(Gpu.all.size)]
+  stage.run(3500ms, frame => if numbers.has(frame.number) { heavier } else { usual })
+  for number in numbers[2..] {
+    expect stage.shown.any(
+      shown => shown.frame.number == number and shown.at == shown.frame.show_at
+    )
+  }
+
+  // Once it has stopped coming, it's forgotten.
+  expect stage.shown.last()?.delay() == usual.simulate + usual.draw + 1ms
 }

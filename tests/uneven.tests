@@ -109,13 +109,13 @@ test "whatever came before, work that repeats and fits ends with every picture o
   seed: u32,
 ) {
   var rng = random.new(seed)
-  (interval, length) = (rng.between(1, 2), rng.between(1, 6))
+  (interval, length) = (rng.between(1, 2), rng.between(1, 8))
   settings = Settings {
     period: 10ms,
     buffers: each(2, 3, rng.between(4, 6)),
     mode: each(Mode.all),
     margin: 500us * rng.below(5),
-    history: 2 * length + rng.below(9),
+    history: length + rng.below(2) * rng.below(15),
     rate: RateRules { max_interval: interval },
     min_frame_time: 10ms * interval,
   }
