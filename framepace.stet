@@ -360,7 +360,7 @@ pub fn Pacer.signal_simulated(edit self, frame: Int, now: Duration) fails WrongF
   edit slot = @slots[@chain.buffer_of(frame)]
   slot.simulated_at = @now
   slot.cost.simulation = @now - @simulating_since
-  @simulation_times.record(slot.cost.simulation)
+  @simulation_times.record(@slot(frame).cost.simulation, fits: @fits_so_far(frame))
 }
 
 // Returns the next frame to draw, if its simulation has finished. Several may be out at once.
@@ -399,7 +399,7 @@ pub fn Pacer.signal_drawn(edit self, frame: Int, now: Duration) fails WrongFrame
   slot.cost.drawing = took
   if is_doubted or not slot.may_overlap { @lone_drawing_times = (@lone_drawing_times.1, took) }
   if not slot.may_overlap { @last_drawn_alone = frame }
-  @drawing_times.record(took)
+  @drawing_times.record(took, fits: @fits_so_far(frame))
   @last_drawn_at = @now
   if @is_near_miss(frame) { @last_near_miss = frame }
 }
@@ -725,6 +725,13 @@ fn Pacer.is_spare(self, cost: Cost) -> Bool {
 fn Pacer.fits(self, cost: Cost, margin: Duration, spacing: Duration) -> Bool {
   max(cost.simulation, cost.drawing) <= spacing
     and cost.simulation + cost.drawing + margin <= spacing * (@chain.buffers - 1)
+}
+
+// Whether a frame fits the rate, going by the stages that it has finished.
+fn Pacer.fits_so_far(self, number: Size) -> Bool {
+  proved require number >= 1
+
+  @fits(@slot(number).cost, @settings.margin, @frame_time())
 }
 
 fn Pacer.frame_to_show(self, at: Duration) -> Size? {

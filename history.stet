@@ -26,12 +26,34 @@ spec fn is_second_slowest(time: Duration, samples: [Duration]) -> Bool {
   samples.count(sample => sample > time) <= 1 and samples.count(sample => sample >= time) >= 2
 }
 
+// The greatest of the last few times, which all begin as 0s.
+type Peak { ring: List<Duration>, next: Size = 0, greatest: Duration = 0s } where next < ring.size
+  claim @ring.has(@greatest) and every time in @ring { time <= @greatest }
+
+// The oldest is first.
+spec fn Peak.recent(self) -> [Duration] { @ring[@next..] + @ring[..@next] }
+
+fn Peak.record(edit self, time: Duration) {
+  claim @recent() == (old self).recent()[1..] + [time]
+
+  expired = replace(edit @ring[@next], time)
+  if time >= @greatest {
+    @greatest = time
+  } else if expired == @greatest {
+    @greatest = @ring.max() else panic("the ring isn't empty")
+  }
+
+  @next = if @next + 1 < @ring.size { @next + 1 } else { 0 }
+}
+
 pub type History {
   ring: List<Duration>,
   next: Size = 0,
   is_full: Bool = false,
   latest: Duration,
   extremes: Extremes,
+  // How much of each recent time had been seen before. This outlasts the earlier sample.
+  repeats: Peak,
 } where next < ring.size and ring.size >= 2
   claim @latest >= 0s and every sample in @ring { sample >= 0s }
   // The extremes are never stale.
@@ -56,17 +78,30 @@ spec fn History.recent(self) -> [Duration] {
 pub fn History.new(length: HistoryLength, guess: Duration) -> History {
   require guess >= 0s
   claim result.recent().is_empty() and result.ring.size == max(length, 2) and result.latest == guess
+  claim result.repeats.recent().size == length and result.repeats.greatest == 0s
 
-  History { ring: List.filled(max(length, 2), 0s), latest: guess, extremes: Extremes.of(guess) }
+  History {
+    ring: List.filled(max(length, 2), 0s),
+    latest: guess,
+    extremes: Extremes.of(guess),
+    repeats: Peak { ring: List.filled(length, 0s) },
+  }
 }
 
-pub fn History.record(edit self, time: Duration) {
+// Only a time whose frame `fits` the rate counts as a repeat. Starting sooner wouldn't save any
+// other.
+pub fn History.record(edit self, time: Duration, fits: Bool) {
   require time >= 0s
   claim @latest == time and @ring.size == old @ring.size
   claim @recent() == (old self).recent()[Int(old @is_full)..] + [time]
+  claim @repeats.recent()
+    == (old @repeats).recent()[1..]
+      + [if fits { min(time, (old self).samples().max() else 0s) } else { 0s }]
 
+  is_first = @next == 0 and not @is_full
+  @repeats.record(if fits and not is_first { min(time, @extremes.slowest) } else { 0s })
   expired = replace(edit @ring[@next], time)
-  if @next == 0 and not @is_full {
+  if is_first {
     @extremes = Extremes.of(time)
   } else if not @is_full or @extremes.fastest < expired < @extremes.second_slowest {
     @extremes.add(time)
@@ -100,12 +135,15 @@ pub fn History.fastest(self) -> Duration {
 // The time to allow for.
 //
 // A full history forgives its one slowest sample, so that a lone hitch doesn't add delay for as
-// long as it's remembered. The latest sample always counts, since it may be the start of heavier
-// work.
+// long as it's remembered. It isn't lone if it repeated one that has since been forgotten. The
+// latest sample always counts, since it may be the start of heavier work.
 pub fn History.safe(self) -> Duration {
-  claim result >= @latest
+  claim result >= @latest and every repeat in @repeats.ring { result >= repeat }
   claim @samples().count(sample => sample > result) <= Int(@is_full)
-  claim result == @latest or @samples().count(sample => sample >= result) > Int(@is_full)
+  claim result == @latest
+    or @repeats.ring.has(result)
+    or @samples().count(sample => sample >= result) > Int(@is_full)
 
-  if @is_full { max(@extremes.second_slowest, @latest) } else { @extremes.slowest }
+  usual = if @is_full { max(@extremes.second_slowest, @latest) } else { @extremes.slowest }
+  max(usual, @repeats.greatest)
 }

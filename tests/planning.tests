@@ -20,6 +20,9 @@ type Model {
   simulation_times: List<Duration> = [],
   drawing_times: List<Duration> = [],
   was_near_miss: List<Bool> = [],
+  // Whether each frame fit the rate, as far as was known when that stage finished.
+  simulation_fit: List<Bool> = [],
+  drawing_fit: List<Bool> = [],
   // Whether each frame was handed over while an earlier one was still out.
   had_company: List<Bool> = [],
   lone_drawing_times: List<Duration> = [0s],
@@ -34,12 +37,30 @@ fn Model.hoped_for(self, times: [Duration]) -> Duration {
   times.last_items(max(@settings.history, 2)).min() else @guess()
 }
 
-fn Model.allowed_for(self, times: [Duration]) -> Duration {
+fn Model.fits(self, simulation: Duration, drawing: Duration, margin: Duration) -> Bool {
+  max(simulation, drawing) <= @frame_time()
+    and simulation + drawing + margin <= @frame_time() * (@settings.buffers - 1)
+}
+
+fn Model.allowed_for(self, times: [Duration], fit: [Bool]) -> Duration {
   latest = times.last() else return @guess()
   var recent = times.last_items(@settings.history).sorted()
   if recent.size == @settings.history { _ = recent.pop() }
-  max(latest, recent.last() else latest)
+  var allowed = max(latest, recent.last() else latest)
+
+  // A frame that fits has come again, as far as it's no heavier than one in the history before it.
+  for at in max(times.size - @settings.history, 0)..times.size {
+    for earlier in times[..at].last_items(@settings.history) {
+      if fit[at] { allowed = max(allowed, min(earlier, times[at])) }
+    }
+  }
+
+  allowed
 }
+
+fn Model.simulation_allowed(self) -> Duration { @allowed_for(@simulation_times, @simulation_fit) }
+
+fn Model.drawing_allowed(self) -> Duration { @allowed_for(@drawing_times, @drawing_fit) }
 
 // A drawing can begin when its frame is simulated and the one before it is drawn.
 fn Model.current_drawing_began(self) -> Duration {
@@ -62,9 +83,7 @@ fn Model.soonest_finish(self, start: Duration) -> Duration {
   max(start + @hoped_for(@simulation_times), @all_drawn_at(start, drawing)) + drawing
 }
 
-fn Model.lead(self) -> Duration {
-  @allowed_for(@simulation_times) + @allowed_for(@drawing_times) + @margin()
-}
+fn Model.lead(self) -> Duration { @simulation_allowed() + @drawing_allowed() + @margin() }
 
 // Newest-only display leaves the first due refresh from this time to the last frame in flight.
 fn Model.last_frame_expected_at(self, start: Duration) -> Duration? {
@@ -78,7 +97,7 @@ fn Model.last_frame_expected_at(self, start: Duration) -> Duration? {
 
   if start > @current_drawing_began() + frame_time { return none }
   has_missed = @was_near_miss.last_items(@settings.history + 1).has(true)
-  allowed = if do_times_count { @allowed_for(@drawing_times) } else { frame_time }
+  allowed = if do_times_count { @drawing_allowed() } else { frame_time }
   is_short = allowed < (@lone_drawing_times.last() else 0s) <= frame_time
   is_wary = has_missed and allowed <= frame_time and not is_short
   @all_drawn_at(start, if is_wary { allowed } else { @hoped_for(@drawing_times) })
@@ -104,7 +123,7 @@ fn Model.aim(self, start: Duration) -> Duration {
 // It's at most a period when the run toward recovery is one short, and the predictions have time to
 // spare at the faster rate.
 fn Model.margin(self) -> Duration {
-  (simulation, drawing) = (@allowed_for(@simulation_times), @allowed_for(@drawing_times))
+  (simulation, drawing) = (@simulation_allowed(), @drawing_allowed())
   camera = @settings.rate.camera_interval
   var faster = @pacer.interval() - 1
   while faster > 1 and camera % faster != 0 and faster % camera != 0 { faster -= 1 }
@@ -147,9 +166,7 @@ fn Model.try_start(edit self) -> Start {
 }
 
 fn Model.is_near_miss(self, frame: Frame, drawing: Duration) -> Bool {
-  simulation = @simulation_times[frame.number - 1]
-  fits = max(simulation, drawing) <= @frame_time()
-    and simulation + drawing <= @frame_time() * (@settings.buffers - 1)
+  fits = @fits(@simulation_times[frame.number - 1], drawing, 0s)
   is_first_in_buffer = frame.number <= @settings.buffers
   deadline = @frame_time() * 2 + if is_first_in_buffer { frame.started_at } else { frame.show_at }
   frame.show_at < @now <= deadline and (fits or not is_first_in_buffer)
@@ -169,6 +186,7 @@ fn Model.finish_drawing(edit self) {
   }
 
   @was_near_miss.push(@is_near_miss(@frames[@drawn_at.size], time))
+  @drawing_fit.push(@fits(@simulation_times[@drawn_at.size], time, @settings.margin))
   @drawing_times.push(time)
   @drawn_at.push(@now)
 }
@@ -222,7 +240,9 @@ fn compare_with_model(seed: u32, is_held: Bool) {
         expect model.pacer.try_start(now) == expected
       }
       :finish_simulation => if model.simulated_at.size < model.frames.size {
-        model.simulation_times.push(now - model.simulating_since)
+        time = now - model.simulating_since
+        model.simulation_fit.push(model.fits(time, 0s, settings.margin))
+        model.simulation_times.push(time)
         model.simulated_at.push(now)
         model.pacer.signal_simulated(model.simulated_at.size, now)
       }

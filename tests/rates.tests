@@ -286,6 +286,7 @@ test "the run toward recovery begins when the heavy frames are forgotten, in eit
   start = stage.now
   while stage.pacer.interval() == 2 and stage.now < 2s { stage.run(10ms, _ => work(1ms, 1ms)) }
 
-  // The history of 8 forgives one heavy frame, so the seventh light one is the first of the 20.
-  expect stage.shown.count(shown => shown.frame.started_at >= start) == 6 + 20
+  // A heavy frame could come again within the history of 8, so the eighth light one is the first of
+  // the 20.
+  expect stage.shown.count(shown => shown.frame.started_at >= start) == 7 + 20
 }
