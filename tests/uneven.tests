@@ -92,6 +92,33 @@ test "a cut to drawings that look quicker than they are drops just one step" {
   expect stage.intervals == [1, 2] and stage.shown.last()?.delay() == 69ms
 }
 
+// The slowest drawing overlaps the one before it after each miss, and is drawn alone otherwise.
+test "a heavier drawing that's hidden every other time is allowed for, with a short history" {
+  (period, margin, history, pattern) = each(
+    (20ms, 1ms, 3, [work(17600us, 10400us), work(16ms, 16ms), work(12ms, 20ms)].list()),
+    (
+      20ms,
+      0s,
+      4,
+      [work(7ms, 9ms), work(12ms, 16ms), work(7360us, 18300us), work(13600us, 15400us)].list(),
+    ),
+    (
+      10ms,
+      0s,
+      5,
+      [work(8170us, 6630us), work(6680us, 2990us), work(8ms, 8ms), work(5ms, 10ms)].list(),
+    ),
+  )
+
+  stage = after_a_minute(
+    Settings { period, margin, history, rate: RateRules { max_interval: 1 } },
+    :overlapping,
+    frame => repeating(pattern, frame),
+  )
+
+  expect stage.missed_at.count(at => at > 1s) == 0
+}
+
 // Times are often round, since work that takes exactly a frame's time has the least room.
 fn any_work_that_fits(edit rng: random.Rng, settings: Settings) -> Work {
   frame_time = settings.period * settings.rate.max_interval
