@@ -34,7 +34,7 @@
 - Due refreshes that the display sleeps through are all reported as missed, but lower the rate by one step at most. The spacing of pictures restarts from the refresh at which it wakes, by the rule for the next due refresh. A frame can be shown there even if that's out of step with the shutter, but doesn't count toward recovery. It comes after those misses, so it can be the first of the frames that end their run.
 - Newest-only display never shows a frame early. "Newest" means the newest finished frame whose refresh has come.
 - A stage is predicted to take as long as its slowest recent frame, including its thread's time to wake. The simulation's time to wake from a wait for a buffer isn't measured, and nor is the display's, so the margin has to cover those. A full history forgives its one slowest sample, unless that's the latest.
-- A stage's time is a repeat as far as it's no longer than one of the `history` before it. If the frame fits the rate, going by the stages that it has finished, that much is allowed for until `history` more have followed, and isn't forgiven.
+- A stage's time is a repeat as far as it's no longer than one of the `history` times or repeats before it. If the frame fits the rate, going by the stages that it has finished, that much is allowed for until `history` more have followed, and isn't forgiven. Within `history` frames of a near miss, a drawing that had another ahead of it is judged for this by all the time that it was out. That's unless it or the slowest of those times is over a frame's time, or the last lone drawing is that slowest.
 - The pacer isn't told whether the GPU queues drawings or overlaps them. If several were out, a drawing counts from when the one before it finished, but as no quicker than the faster of the last two that had nothing ahead of them, if it was out for that long. If none has been drawn alone for `history` + `buffers` frames, a late one counts for all the time that it was out, and as one of those two. One that finishes exactly at its refresh isn't late. So after two hitches in a row, or while it's overloaded, a GPU that only queues may be charged too much, and starts early, until a frame is drawn alone. That never comes if its drawings take exactly a frame's time.
 - An unmeasured stage is assumed to take a whole frame's time at the fastest interval, so the first picture is meant for the second due refresh.
 - A frame is aimed past a refresh only if even the fastest recent times couldn't meet it, or an earlier frame needs it. One time alone may be a stall, so a `history` of 1 counts as 2 for this. Once a stage's times count, if all those that are remembered are slow, the next frame is aimed that far ahead too, and waits for its refresh. Each frame is meant for a later refresh than the one before.

@@ -360,7 +360,8 @@ pub fn Pacer.signal_simulated(edit self, frame: Int, now: Duration) fails WrongF
   edit slot = @slots[@chain.buffer_of(frame)]
   slot.simulated_at = @now
   slot.cost.simulation = @now - @simulating_since
-  @simulation_times.record(@slot(frame).cost.simulation, fits: @fits_so_far(frame))
+  took = slot.cost.simulation
+  @simulation_times.record(took, may_repeat: if @fits_so_far(frame) { took } else { 0s })
 }
 
 // Returns the next frame to draw, if its simulation has finished. Several may be out at once.
@@ -399,7 +400,7 @@ pub fn Pacer.signal_drawn(edit self, frame: Int, now: Duration) fails WrongFrame
   slot.cost.drawing = took
   if is_doubted or not slot.may_overlap { @lone_drawing_times = (@lone_drawing_times.1, took) }
   if not slot.may_overlap { @last_drawn_alone = frame }
-  @drawing_times.record(took, fits: @fits_so_far(frame))
+  @drawing_times.record(took, may_repeat: @drawing_that_may_repeat(frame))
   @last_drawn_at = @now
   if @is_near_miss(frame) { @last_near_miss = frame }
 }
@@ -727,7 +728,8 @@ fn Pacer.fits(self, cost: Cost, margin: Duration, spacing: Duration) -> Bool {
     and cost.simulation + cost.drawing + margin <= spacing * (@chain.buffers - 1)
 }
 
-// Whether a frame fits the rate, going by the stages that it has finished.
+// Whether a frame fits the rate, going by the stages that it has finished. If not, starting sooner
+// wouldn't save it, so its times don't count as repeats.
 fn Pacer.fits_so_far(self, number: Size) -> Bool {
   proved require number >= 1
 
@@ -812,8 +814,7 @@ fn Pacer.is_drawing_too_slow(self, now: Duration) -> Bool {
 // refresh empty, so this hopes for the best unless that has lately failed.
 fn Pacer.expected_drawing(self) -> Duration {
   hoped = @hoped_for(@drawing_times, timed: @chain.drawn)
-  near_miss = @last_near_miss else return hoped
-  if @chain.drawn - near_miss > @settings.history { return hoped }
+  if not @has_missed_lately() { return hoped }
   if @chain.drawn <= @chain.buffers { return @frame_time() }
 
   // A prediction that's too slow for the rate may be from a stall. One that's quicker than the last
@@ -822,6 +823,10 @@ fn Pacer.expected_drawing(self) -> Duration {
   feared = @drawing_times.safe()
   is_short = feared < @lone_drawing_times.1 <= @frame_time()
   if feared > @frame_time() or is_short { hoped } else { feared }
+}
+
+fn Pacer.has_missed_lately(self) -> Bool {
+  @last_near_miss is some(number) and @chain.drawn - number <= @settings.history
 }
 
 // Whether the drawing that has just finished is late, but no later than work that fits can be. A
@@ -888,6 +893,25 @@ fn Pacer.drawing_time(self, number: Size) -> Duration {
   if not slot.may_overlap { return gap }
   alone = min(@lone_drawing_times.0, @lone_drawing_times.1)
   max(gap, min(alone, @now - slot.simulated_at))
+}
+
+// How heavy an earlier drawing the one that has just finished may be a repeat of.
+//
+// A miss bunches the next frames up, and a heavy drawing that then overlaps looks quick. If it were
+// forgotten for that, it would miss again. So it may be as heavy as its whole time out, unless the
+// heavy one is too slow for the rate, or is the lone drawing that this one waited behind.
+fn Pacer.drawing_that_may_repeat(self, number: Size) -> Duration {
+  proved require number >= 1
+
+  if not @fits_so_far(number) { return 0s }
+  slot = @slot(number)
+  out = @now - slot.simulated_at
+  heaviest = @drawing_times.slowest_seen()
+  may_be_hidden = slot.may_overlap
+    and @has_missed_lately()
+    and max(out, heaviest) <= @frame_time()
+    and @lone_drawing_times.1 < heaviest
+  if may_be_hidden { out } else { slot.cost.drawing }
 }
 
 // Whether the drawing that has just finished is late, long after the last one that ran alone.

@@ -88,20 +88,17 @@ pub fn History.new(length: HistoryLength, guess: Duration) -> History {
   }
 }
 
-// Only a time whose frame `fits` the rate counts as a repeat. Starting sooner wouldn't save any
-// other.
-pub fn History.record(edit self, time: Duration, fits: Bool) {
+// As much of `may_repeat` as has been seen lately counts as a repeat.
+pub fn History.record(edit self, time: Duration, may_repeat: Duration) {
   require time >= 0s
   claim @latest == time and @ring.size == old @ring.size
   claim @recent() == (old self).recent()[Int(old @is_full)..] + [time]
   claim @repeats.recent()
-    == (old @repeats).recent()[1..]
-      + [if fits { min(time, (old self).samples().max() else 0s) } else { 0s }]
+    == (old @repeats).recent()[1..] + [min(may_repeat, (old self).slowest_seen())]
 
-  is_first = @next == 0 and not @is_full
-  @repeats.record(if fits and not is_first { min(time, @extremes.slowest) } else { 0s })
+  @repeats.record(min(may_repeat, @slowest_seen()))
   expired = replace(edit @ring[@next], time)
-  if is_first {
+  if @next == 0 and not @is_full {
     @extremes = Extremes.of(time)
   } else if not @is_full or @extremes.fastest < expired < @extremes.second_slowest {
     @extremes.add(time)
@@ -130,6 +127,14 @@ pub fn History.fastest(self) -> Duration {
   }
 
   @extremes.fastest
+}
+
+// The greatest of the remembered times and repeats.
+pub fn History.slowest_seen(self) -> Duration {
+  claim result == max(@samples().max() else @repeats.greatest, @repeats.greatest)
+
+  is_empty = @next == 0 and not @is_full
+  if is_empty { @repeats.greatest } else { max(@extremes.slowest, @repeats.greatest) }
 }
 
 // The time to allow for.

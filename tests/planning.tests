@@ -20,9 +20,8 @@ type Model {
   simulation_times: List<Duration> = [],
   drawing_times: List<Duration> = [],
   was_near_miss: List<Bool> = [],
-  // Whether each frame fit the rate, as far as was known when that stage finished.
-  simulation_fit: List<Bool> = [],
-  drawing_fit: List<Bool> = [],
+  simulation_repeats: List<Duration> = [],
+  drawing_repeats: List<Duration> = [],
   // Whether each frame was handed over while an earlier one was still out.
   had_company: List<Bool> = [],
   lone_drawing_times: List<Duration> = [0s],
@@ -42,25 +41,23 @@ fn Model.fits(self, simulation: Duration, drawing: Duration, margin: Duration) -
     and simulation + drawing + margin <= @frame_time() * (@settings.buffers - 1)
 }
 
-fn Model.allowed_for(self, times: [Duration], fit: [Bool]) -> Duration {
+fn Model.allowed_for(self, times: [Duration], repeats: [Duration]) -> Duration {
   latest = times.last() else return @guess()
   var recent = times.last_items(@settings.history).sorted()
   if recent.size == @settings.history { _ = recent.pop() }
-  var allowed = max(latest, recent.last() else latest)
-
-  // A frame that fits has come again, as far as it's no heavier than one in the history before it.
-  for at in max(times.size - @settings.history, 0)..times.size {
-    for earlier in times[..at].last_items(@settings.history) {
-      if fit[at] { allowed = max(allowed, min(earlier, times[at])) }
-    }
-  }
-
-  allowed
+  (recent + [latest] + repeats.last_items(@settings.history)).max() else latest
 }
 
-fn Model.simulation_allowed(self) -> Duration { @allowed_for(@simulation_times, @simulation_fit) }
+fn Model.simulation_allowed(self) -> Duration {
+  @allowed_for(@simulation_times, @simulation_repeats)
+}
 
-fn Model.drawing_allowed(self) -> Duration { @allowed_for(@drawing_times, @drawing_fit) }
+fn Model.drawing_allowed(self) -> Duration { @allowed_for(@drawing_times, @drawing_repeats) }
+
+fn Model.heaviest_lately(self, times: [Duration], repeats: [Duration]) -> Duration {
+  (times.last_items(max(@settings.history, 2)) + repeats.last_items(@settings.history)).max()
+    else 0s
+}
 
 // A drawing can begin when its frame is simulated and the one before it is drawn.
 fn Model.current_drawing_began(self) -> Duration {
@@ -172,6 +169,27 @@ fn Model.is_near_miss(self, frame: Frame, drawing: Duration) -> Bool {
   frame.show_at < @now <= deadline and (fits or not is_first_in_buffer)
 }
 
+// How much of the drawing that has just finished counts as a repeat.
+fn Model.drawing_repeat(self, time: Duration) -> Duration {
+  at = @drawn_at.size
+  if not @fits(@simulation_times[at], time, @settings.margin) { return 0s }
+  heaviest = @heaviest_lately(@drawing_times, @drawing_repeats)
+  out = @now - @simulated_at[at]
+  may_be_hidden = @had_company[at]
+    and @was_near_miss.last_items(@settings.history).has(true)
+    and max(out, heaviest) <= @frame_time()
+    and (@lone_drawing_times.last() else 0s) < heaviest
+  min(if may_be_hidden { out } else { time }, heaviest)
+}
+
+fn Model.finish_simulation(edit self) {
+  time = @now - @simulating_since
+  heaviest = @heaviest_lately(@simulation_times, @simulation_repeats)
+  @simulation_repeats.push(if @fits(time, 0s, @settings.margin) { min(time, heaviest) } else { 0s })
+  @simulation_times.push(time)
+  @simulated_at.push(@now)
+}
+
 fn Model.finish_drawing(edit self) {
   var time = @now - @current_drawing_began()
   lately = @had_company[..@drawn_at.size + 1].last_items(@settings.history + @settings.buffers + 1)
@@ -185,8 +203,8 @@ fn Model.finish_drawing(edit self) {
     @lone_drawing_times.push(time)
   }
 
+  @drawing_repeats.push(@drawing_repeat(time))
   @was_near_miss.push(@is_near_miss(@frames[@drawn_at.size], time))
-  @drawing_fit.push(@fits(@simulation_times[@drawn_at.size], time, @settings.margin))
   @drawing_times.push(time)
   @drawn_at.push(@now)
 }
@@ -240,10 +258,7 @@ fn compare_with_model(seed: u32, is_held: Bool) {
         expect model.pacer.try_start(now) == expected
       }
       :finish_simulation => if model.simulated_at.size < model.frames.size {
-        time = now - model.simulating_since
-        model.simulation_fit.push(model.fits(time, 0s, settings.margin))
-        model.simulation_times.push(time)
-        model.simulated_at.push(now)
+        model.finish_simulation()
         model.pacer.signal_simulated(model.simulated_at.size, now)
       }
       :begin_drawing => if model.pacer.begin_drawing() is not none {
