@@ -18,6 +18,7 @@
 12. Two pictures are never fewer refreshes apart than the fastest interval, however light the work is.
 13. A `min_frame_time` of one period or less changes no answer.
 14. Work that repeats within the history's length, and whose every frame fits the rate, stops missing refreshes in either mode.
+15. However takes are cut or ended, a swap chain's reports together count each due refresh once.
 
 ## Other rules
 - The fastest interval is the fewest refreshes, at least one, that film evenly and last `min_frame_time` or longer. That uses the period as set, whatever the moves. The pacer begins at it, and the first refresh is due that many periods after time 0.
@@ -32,6 +33,7 @@
 - After any due refresh, the next is the first that's at least the interval later and whose number is a multiple of the interval or of `camera_interval`, whichever is smaller. Frames are aimed at those refreshes, and misses that are slept through are counted on them.
 - A new rate begins after the next due refresh. So a completed run toward recovery waits until at most one frame is in flight. To let that happen, a margin of over a period is cut to one period while the run is one frame short.
 - Due refreshes that the display sleeps through are all reported as missed, but lower the rate by one step at most. The spacing of pictures restarts from the refresh at which it wakes, by the rule for the next due refresh. A frame can be shown there even if that's out of step with the shutter, but doesn't count toward recovery. It comes after those misses, so it can be the first of the frames that end their run.
+- A swap chain's report, read or taken, counts a due refresh that the display is sleeping through once the refresh after it has come, and not if the chain is closed before that. The rate only drops when the display wakes. If a panic stops every stage at once, the chain counts as closed from the next report. A `Pacer` reports those misses only at its next `refresh`.
 - Newest-only display never shows a frame early. "Newest" means the newest finished frame whose refresh has come.
 - A stage is predicted to take as long as its slowest recent frame, including its thread's time to wake. The simulation's time to wake from a wait for a buffer isn't measured, and nor is the display's, so the margin has to cover those. A full history forgives its one slowest sample, unless that's the latest.
 - A stage's time is a repeat as far as it's no longer than one of the `history` times or repeats before it. If the frame fits the rate, going by the stages that it has finished, that much is allowed for until `history` more have followed, and isn't forgiven. Within `history` frames of a near miss, a drawing that had another ahead of it is judged for this by all the time that it was out. That's unless it or the slowest of those times is over a frame's time, or the last lone drawing is that slowest.
@@ -42,7 +44,7 @@
 - The drawings ahead of a frame are expected to take the fastest recent time, except until `history` more have followed a near miss. Then it's the predicted time, or a frame's time until drawing's times count. But the fastest stays if the prediction is over a frame's time, or is under a last lone drawing that wasn't.
 - A near miss is a frame that's drawn after its refresh, by two frames' time at most. For the first frame in each buffer, that's from its start, and its work has to fit, leaving out the margin.
 - A pulse's error is its time less that of the nearest shutter refresh, taking the refreshes as a period apart on both sides of the next due one, even before time 0. Exactly halfway, it's positive. The refreshes move by that error, but by no more than `max_move_percent` of the period, rounded down to a microsecond.
-- A refresh is promised if it's the next due one, if a started frame is meant for it, or if the latest answer told the simulation to wait for it. A move lengthens or shortens just the gap after the last promised refresh, and all later refreshes follow.
+- A refresh is promised if it's the next due one, if a started frame is meant for it, or if the latest answer told the simulation to wait for it. While the display oversleeps, so is one that had come by a swap chain's last report. A move lengthens or shortens just the gap after the last promised refresh, and all later refreshes follow.
 - One move waits at a time. Until the next due refresh is one that has moved, further pulses move nothing, though the report counts them and their errors. A move of zero doesn't wait.
 - A resize keeps the history, so predictions follow the new size as they follow any change of load.
 - Closing the chain doesn't show the frames in flight, and a closed chain can't be reopened.

@@ -135,6 +135,8 @@ pub type Pacer {
   simulating_since: Duration = 0s,
   last_drawn_at: Duration = 0s,
   last_show_at: Duration = 0s,
+  // The latest refresh at the last call of `count_overdue` that found a due one waiting.
+  counted_up_to: Duration = 0s,
   // The times of the last two drawings that had nothing ahead of them.
   lone_drawing_times: (Duration, Duration) = (0s, 0s),
   // The last frame that was drawn with nothing ahead of it.
@@ -161,6 +163,7 @@ pub type Pacer {
     slot.show_at <= @last_show_at and @schedule.keeps(slot.show_at)
   }
   claim @schedule.keeps(@last_show_at) and @schedule.keeps(@plan?.show_at else 0s)
+  claim @schedule.keeps(@counted_up_to)
   // Each fence, the screen and the rate are changed by one method alone.
   claim every pub method except [signal_simulated] {
     @fences().simulated == (old self).fences().simulated
@@ -273,9 +276,29 @@ pub fn Pacer.pulse(edit self, time: Duration) {
   @schedule.correct(error, promised: @last_promised())
 }
 
-// The last refresh whose time a caller has been given.
+// The last refresh whose time a caller has been given, or has counted misses up to.
 fn Pacer.last_promised(self) -> Duration {
-  max(max(@next_refresh, @last_show_at), @plan?.show_at else 0s)
+  max(max(@next_refresh, @last_show_at), max(@plan?.show_at else 0s, @counted_up_to))
+}
+
+// Counts the due refreshes that have been slept through by `now`, which the next `refresh` will
+// report as missed. The latest refresh isn't one of them, since that call could still show a
+// picture there. It's promised from now on, so that no pulse can take the count back.
+internal fn Pacer.count_overdue(edit self, now: Duration) -> Int {
+  spec latest = (old self).latest_refresh(now)
+
+  claim if @displayed() > 0 and max(@now, now) >= @next_refresh {
+    @has_due_before(latest, count: result) and @last_promised() >= latest
+  } else {
+    result == 0
+  }
+
+  claim never allocates
+
+  time = max(@now, now)
+  if @chain.shown == 0 or time < @next_refresh { return 0 }
+  @counted_up_to = @schedule.latest_refresh(time)
+  @schedule.turn_from(@counted_up_to, @rate.interval)
 }
 
 // Starts the next frame if a buffer is free and it's no longer safe to wait.

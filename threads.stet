@@ -44,6 +44,10 @@ pub port type SwapChain<B: Owned> {
   wakeups: [Notify; 3],
   runners: [Runner?; 3] = [none, none, none],
   is_closed: Bool = false,
+  // The misses that the pacer won't report until a hung display wakes, as last counted.
+  overdue: Int = 0,
+  // How many of those were in the last report that was taken, and so have to be left out.
+  overdue_taken: Int = 0,
 }
 
 pub fn new<B: Owned>(settings: Settings) -> SwapChain<B> uses Clock, tasks {
@@ -128,9 +132,21 @@ pub fn SwapChain.fences(self) -> Fences { @pacer.fences() }
 
 pub fn SwapChain.interval(self) -> Count { @pacer.interval() }
 
-pub fn SwapChain.report(self) -> Report { @pacer.report }
+// Even if the display hangs, a due refresh counts as missed once the refresh after it has come.
+pub fn SwapChain.report(edit self) -> Report uses Clock, tasks {
+  // If a panic has stopped every stage, none is left to close the chain.
+  if @is_over() { @close() } else { @count_overdue() }
+  var report = copy @pacer.report
+  report.record_misses(@overdue - @overdue_taken)
+  report
+}
 
-pub fn SwapChain.take_report(edit self) -> Report { @pacer.take_report() }
+pub fn SwapChain.take_report(edit self) -> Report uses Clock, tasks {
+  report = @report()
+  _ = @pacer.take_report()
+  @overdue_taken = @overdue
+  report
+}
 
 pub fn SwapChain.resize(edit self, extent: Extent) { @pacer.resize(extent) }
 
@@ -138,8 +154,10 @@ pub fn SwapChain.resize(edit self, extent: Extent) { @pacer.resize(extent) }
 // woken, since the refreshes that they're waiting for don't move.
 pub fn SwapChain.pulse(edit self, time: Duration) { @pacer.pulse(time) }
 
-// Ends each stage once it has finished its current frame. Frames in flight aren't shown.
-pub fn SwapChain.close(edit self) uses tasks {
+// Ends each stage once it has finished its current frame. Frames in flight aren't shown, and no
+// later refresh counts as missed.
+pub fn SwapChain.close(edit self) uses Clock, tasks {
+  @count_overdue()
   @is_closed = true
   for wakeup in @wakeups { wakeup.wake_all() }
 }
@@ -151,7 +169,7 @@ internal fn SwapChain.join(edit self, stage: Stage) -> Notify? uses tasks {
   @wakeups[Int(stage)]
 }
 
-internal fn SwapChain.leave(edit self, stage: Stage) uses tasks {
+internal fn SwapChain.leave(edit self, stage: Stage) uses Clock, tasks {
   runner = @runners[Int(stage)] else panic("a stage joins before it leaves")
   for wake in runner.end_wakes { wake.cancel() }
   @close()
@@ -202,6 +220,10 @@ internal fn SwapChain.flip(edit self, edit on_screen: Lease<B>?) -> Turn<Display
 
 fn SwapChain.is_over(self) -> Bool {
   @is_closed or @runners.any(runner => runner?.unit.has_ended() else false)
+}
+
+fn SwapChain.count_overdue(edit self) {
+  if not @is_closed { @overdue = @pacer.count_overdue(@now()) }
 }
 
 fn SwapChain.lend(edit self, frame: Frame) -> Lease<B> {
