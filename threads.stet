@@ -4,7 +4,8 @@
 //
 // Provide that port with `threads.new`, and call `simulate`, `draw` and `display` on a thread each.
 // A buffer is moved to the thread that's working on it, and is never copied. The lock is held only
-// for those moves, and never while the caller's code runs.
+// for those moves, and never while the caller's code runs. The exception is a stage that's inside
+// `tasks.isolated`, whose buffers Stet copies in and out. README.md says what to do instead.
 //
 // All three calls end when the chain is closed, or when one of them ends. So a failure, a panic or
 // a cancel on one thread doesn't leave the others waiting.

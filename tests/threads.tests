@@ -257,6 +257,24 @@ test "a panic in an isolated drawing doesn't leave the other two stages waiting"
   }
 }
 
+test "a panic in isolated work fails its stage, which needn't be isolated itself" {
+  sim.allow_panics(1)
+  broken = each(Stage.all)
+  with Wall = threads.new<Picture>(Settings {}) {
+    outcomes = cores.map(Stage.all, stage => {
+      run(stage, frame => tasks.isolated(() => if stage == broken and frame.number == 5 {
+        panic("a bug in the caller's code")
+      })) catch tasks.StopReport(_) {
+        return true
+      }
+
+      false
+    })
+
+    expect outcomes == Stage.all.map(stage => stage == broken) and Wall.now() < 200ms
+  }
+}
+
 type Ending = by_failure | by_panic | by_deadline
 
 // The period is long, so a stage that noticed only at its next refresh would be caught.
