@@ -1,7 +1,7 @@
 # Notes
 
 ## Open questions about the spec
-- What should a shortest frame time do if its fewest refreshes wouldn't film evenly? With a period of 10 ms and a `camera_interval` of 6, 35 ms asks for an interval of 4, which would break rule 10. For now the fastest interval is the next one that films evenly, which is 6 there. Such a setting could be refused instead.
+None.
 
 ## Rules that must always hold
 1. While a buffer is displayed, it's never simulated into, drawn into or reported as released, and no two frames in flight share one.
@@ -21,7 +21,7 @@
 15. However takes are cut or ended, a swap chain's reports together count each due refresh once.
 
 ## Other rules
-- The fastest interval is the fewest refreshes, at least one, that film evenly and last `min_frame_time` or longer. That uses the period as set, whatever the moves. The pacer begins at it, and the first refresh is due that many periods after time 0.
+- The fastest interval is the fewest refreshes, at least one, that film evenly and last `min_frame_time` or longer. That uses the period as set, whatever the moves. So a setting whose fewest refreshes wouldn't film evenly goes on to the next interval that does, and isn't refused. The pacer begins at it, and the first refresh is due that many periods after time 0.
 - Settings are refused if `min_frame_time` is negative, or longer than the slowest interval lasts.
 - A miss is a due refresh that gets no new picture, even if the program was just idle. A late frame isn't a second miss, and nothing is missed before the first picture.
 - Work fits a rate if each stage takes at most one frame's time, and both together, with the margin, take at most one frame's time for each buffer that isn't on the screen. A frame that reached the screen within that time needs no room for the margin to count toward ending a run of misses.
