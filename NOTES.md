@@ -1,7 +1,7 @@
 # Notes
 
 ## Open questions about the spec
-None.
+- Is it acceptable that newest-only display can still drop the rate where queued display wouldn't? If a frame turns out late after the next has started, both may be ready for one refresh. The newer has to be shown, and work that takes over a frame's time then misses once more. That completed a run of misses for about 2% of random heavy patterns as they were first learned, and for 1 to 2% of hitches among them. For now it's a limit in README.md. Avoiding it would take showing the older frame, or not counting that miss toward a drop.
 
 ## Rules that must always hold
 1. While a buffer is displayed, it's never simulated into, drawn into or reported as released, and no two frames in flight share one.
