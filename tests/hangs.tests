@@ -57,6 +57,24 @@ test "a report that's taken with the wall frozen has the misses so far, and the 
   }
 }
 
+test "a display that never runs misses nothing, since there's been no first picture" {
+  sim.set_max_delay(0ms)
+  with Wall = threads.new<Int>(Settings { period: 20ms, mode: each(Mode.all) }) {
+    cores.each(3, core => if core < 2 {
+      run_with_hang(core)
+    } else {
+      pause_until(1s)
+      taken = Wall.take_report()
+      expect (taken.shown, taken.missed) == (0, 0)
+      pause_until(2s)
+      Wall.close()
+    })
+
+    report = Wall.report()
+    expect (report.shown, report.missed, Wall.interval()) == (0, 0, 1) and Wall.fences().drawn > 0
+  }
+}
+
 // Each due refresh from the first picture on has been counted once by `now`, except that the latest
 // refresh needn't have been yet. The first picture is at the second due refresh.
 fn expect_each_counted_once(reports: [Report], frame_time: Duration, now: Duration) {

@@ -93,6 +93,14 @@ test "the rate never changes if the shortest frame time is as long as the slowes
   expect stage.intervals == [4] and stage.missed_at.size >= 3
 }
 
+test "work that's a little too slow for the slowest rate loses pictures, but they stay fresh" {
+  rate = RateRules { max_interval: 2 }
+  var stage = Rehearsal(Settings { period: 20ms, mode: each(Mode.all), rate, min_frame_time: 40ms })
+  stage.run(1m, _ => work(2ms, 41ms))
+  report = stage.pacer.report
+  expect (report.shown, report.missed, report.last_delay) == (1000, 498, 44ms)
+}
+
 test "a shortest frame time that's negative, or longer than the slowest interval, is refused" {
   sim.allow_panics(1)
   (mode, min_frame_time) = (each(Mode.all), each(-1us, 0s, 40ms, 40001us, forever))

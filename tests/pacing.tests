@@ -31,6 +31,14 @@ test "the first frames are aimed far enough ahead for work that hasn't been meas
   expect stage.missed_at == [] and stage.shown[0].at == 20ms
 }
 
+test "the first frame is meant for the second refresh only if it's asked for at time 0" {
+  settings = Settings { period: 10ms, mode: each(Mode.all) }
+  var prompt = Pacer(settings), late = Pacer(settings)
+  expect prompt.try_start(0s) is :go(frame) and (frame.started_at, frame.show_at) == (0s, 20ms)
+  expect late.try_start(1us) == :wait_until(9ms)
+  expect late.try_start(9ms) is :go(frame) and (frame.started_at, frame.show_at) == (9ms, 30ms)
+}
+
 test "a first frame that loads the scene doesn't hold up the second" {
   var stage = Rehearsal(Settings { mode: each(Mode.all) })
   stage.run(5s, frame => work(if frame.number == 1 { 2s } else { 2ms }, 3ms))

@@ -1,4 +1,4 @@
-import framepace { Mode, Pacer, RateRules, Settings }
+import framepace { Extent, Mode, Pacer, RateRules, Settings }
 import random
 import ./rehearsal { Rehearsal, Work, work }
 
@@ -289,4 +289,37 @@ test "the run toward recovery begins when the heavy frames are forgotten, in eit
   // A heavy frame could come again within the history of 8, so the eighth light one is the first of
   // the 20.
   expect stage.shown.count(shown => shown.frame.started_at >= start) == 7 + 20
+}
+
+test "the extra miss for a frame that newest-only display discards counts toward a drop" {
+  mode = each(Mode.all)
+  var stage = Rehearsal(Settings { period: 20ms, mode })
+  var changed_at = List<Duration>()
+  while stage.now < 10s {
+    (start, interval) = (stage.now, stage.pacer.interval())
+    stage.run(20ms, frame => work(15ms, if frame.number == 100 { 35ms } else { 10ms }))
+    if stage.pacer.interval() != interval { changed_at.push(start) }
+  }
+
+  if mode == :queued {
+    expect stage.missed_at == [2020ms, 2040ms] and stage.pacer.report.discarded == 0
+    expect stage.intervals == [1]
+  } else {
+    expect stage.missed_at == [2020ms, 2040ms, 2080ms] and stage.pacer.report.discarded == 1
+    expect stage.intervals == [1, 2, 1] and changed_at == [2080ms, 4460ms]
+  }
+}
+
+test "a resize keeps the history, so the rate recovers only once the heavy frames are forgotten" {
+  (mode, recovers_at) = each((Mode.newest_only, 14760ms), (Mode.queued, 14780ms))
+  var stage = Rehearsal(Settings { period: 20ms, mode })
+  stage.run(10s, _ => work(2ms, 25ms))
+  stage.pacer.resize(Extent { width: 640, height: 360 })
+  stage.run(recovers_at - stage.now, _ => work(2ms, 5ms))
+  expect stage.intervals == [1, 2]
+  stage.run(1us, _ => work(2ms, 5ms))
+  expect stage.intervals == [1, 2, 1]
+  stage.run(20s - stage.now, _ => work(2ms, 5ms))
+  expect stage.missed_at.size == 3 and stage.missed_at.all(at => at <= 220ms)
+  expect stage.shown.last()?.delay() == 8ms
 }

@@ -63,6 +63,19 @@ test "at a reduced rate, waking between two due refreshes has missed the earlier
   expect stage.pacer.next_refresh == stage.display_wakes_at.round_down(10ms) + 30ms
 }
 
+test "the refresh that a late display wakes for is counted too, though it wasn't due" {
+  var pacer = Pacer(Settings { period: 10ms, mode: each(Mode.all), min_frame_time: 40ms })
+  expect pacer.try_start(0s) is :go(_)
+  pacer.signal_simulated(1, 2ms)
+  _ = pacer.begin_drawing()
+  pacer.signal_drawn(1, 5ms)
+  expect pacer.refresh(40ms) == :blank
+  expect pacer.refresh(80ms) is :shown(_)
+  expect pacer.refresh(130ms) == :missed
+  expect (pacer.report.shown, pacer.report.missed) == (1, 2)
+  expect pacer.interval() == 4 and pacer.next_refresh == 170ms
+}
+
 test "the report's text gives each total its own name" {
   var stage = after_one_hitch(:newest_only)
   stage.display_wakes_at = 250ms

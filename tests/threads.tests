@@ -150,6 +150,27 @@ test "threads lock to a camera at 59.94 fps, with a fourth giving the pulses" {
   }
 }
 
+test "a pulse that's given before any stage runs moves the first pictures" {
+  sim.set_max_delay(0ms)
+  settings = Settings { period: 10ms, mode: each(Mode.all), max_move_percent: 50 }
+  with Wall = threads.new<Picture>(settings) {
+    Wall.pulse(-2ms)
+    times = cores.map(Stage.all, stage => {
+      var seen = List<Duration>()
+      run(stage, _ => if stage == :display {
+        seen.push(Wall.now())
+        if seen.size == 3 { Wall.close() }
+      })
+
+      seen
+    })
+
+    expect times[Int(Stage.display)] == [28ms, 38ms, 48ms]
+    report = Wall.report()
+    expect (report.missed, report.pulses, report.worst_pulse_error) == (0, 1, 2ms)
+  }
+}
+
 test "every stage may give pulses at once, and each is counted" {
   settings = Settings { period: 10ms, mode: each(Mode.all), max_move_percent: 50 }
   with Wall = threads.new<Picture>(settings) {
@@ -325,6 +346,20 @@ test "closing wakes every stage at once, however long it meant to wait" {
     })
 
     expect Wall.now() == 150m and Wall.report().shown == 1
+  }
+}
+
+test "a stage that begins after the close returns at once, and calls nothing" {
+  sim.set_max_delay(0ms)
+  with Wall = threads.new<Picture>(Settings { mode: each(Mode.all) }) {
+    Wall.close()
+    cores.each(3, core => match Stage.all[core] {
+      :simulation => threads.simulate(Wall, _ => panic("allocated"), (_, edit _) => panic("ran"))
+      :drawing => threads.draw(Wall, (_, edit _) => panic("drew"))
+      :display => threads.display(Wall, (_, _) => panic("showed"))
+    })
+
+    expect Wall.now() == 0s and Wall.fences() == Fences { simulated: 0, drawn: 0, released: 0 }
   }
 }
 
