@@ -1,32 +1,50 @@
 // A swap chain's report while its display hangs.
 
 import cores
-import framepace { Mode, RateRules, Report, Settings }
+import framepace { Displayed, Report, Settings }
 import random
 import sim
 import tasks
 import framepace/threads
+import ./scenes { held_to, in_each_mode }
 
 locked port Wall = threads.SwapChain<Int>
 
 fn pause_until(time: Duration) { _ = tasks.sleep(time - Wall.now()) }
 
-// The display blocks for 3 s while it shows frame 50, at 1.02 s.
-fn run_with_hang(core: Int) {
+// Cores 0 and 1 simulate and draw, with no work, and any other displays.
+fn run_stage(core: Int, show: fn(Displayed)) {
   match core {
     0 => threads.simulate(Wall, _ => 0, (_, edit _) => {})
     1 => threads.draw(Wall, (_, edit _) => {})
-    else => threads.display(Wall, (shown, _) => if shown.frame.number == 50 { pause_until(4020ms) })
+    else => threads.display(Wall, (shown, _) => show(shown))
   }
 }
 
-fn at_50_hz() -> Settings { Settings { period: 20ms, margin: 5ms, mode: each(Mode.all) } }
+// The display blocks for 3 s while it shows frame 50, at 1.02 s.
+fn run_freezing_at_frame_50(core: Int) {
+  run_stage(core, shown => if shown.frame.number == 50 { pause_until(4020ms) })
+}
+
+// The display wakes for a due refresh, since any other would be counted as well.
+fn run_hanging_at_random(core: Int, frame_time: Duration, seed: u32) {
+  var rng = random.new(seed)
+  run_stage(core, shown => if rng.below(3) == 0 {
+    pause_until(shown.at + frame_time * rng.below(20) + 1ms * rng.below(20))
+  })
+}
+
+fn with_wide_margin(settings: Settings) -> Settings {
+  in_each_mode(Settings { ..settings, margin: 5ms })
+}
+
+fn at_50_hz() -> Settings { with_wide_margin(Settings { period: 20ms }) }
 
 test "a take that's closed with the wall frozen reports its misses, and none after the close" {
   sim.set_max_delay(0ms)
   with Wall = threads.new<Int>(at_50_hz()) {
     cores.each(4, core => if core < 3 {
-      run_with_hang(core)
+      run_freezing_at_frame_50(core)
     } else {
       pause_until(3010ms)
       Wall.close()
@@ -44,7 +62,7 @@ test "a report that's taken with the wall frozen has the misses so far, and the 
   sim.set_max_delay(0ms)
   with Wall = threads.new<Int>(at_50_hz()) {
     cores.each(4, core => if core < 3 {
-      run_with_hang(core)
+      run_freezing_at_frame_50(core)
     } else {
       pause_until(3010ms)
       seen = Wall.report()
@@ -59,9 +77,9 @@ test "a report that's taken with the wall frozen has the misses so far, and the 
 
 test "a display that never runs misses nothing, since there's been no first picture" {
   sim.set_max_delay(0ms)
-  with Wall = threads.new<Int>(Settings { period: 20ms, mode: each(Mode.all) }) {
+  with Wall = threads.new<Int>(in_each_mode(Settings { period: 20ms })) {
     cores.each(3, core => if core < 2 {
-      run_with_hang(core)
+      run_stage(core, _ => {})
     } else {
       pause_until(1s)
       taken = Wall.take_report()
@@ -83,23 +101,6 @@ fn expect_each_counted_once(reports: [Report], frame_time: Duration, now: Durati
   expect (now - 20ms) / frame_time - 1 <= counted <= now / frame_time - 1
 }
 
-fn held_to(interval: Int) -> Settings {
-  Settings {
-    ..at_50_hz(),
-    min_frame_time: 20ms * interval,
-    rate: RateRules { max_interval: interval },
-  }
-}
-
-// The display wakes for a due refresh, since any other would be counted as well.
-fn run_with_hangs(core: Int, frame_time: Duration, seed: u32) {
-  if core < 2 { return run_with_hang(core) }
-  var rng = random.new(seed)
-  threads.display(Wall, (shown, _) => if rng.below(3) == 0 {
-    pause_until(shown.at + frame_time * rng.below(20) + 1ms * rng.below(20))
-  })
-}
-
 type Ending = by_close | by_deadline | by_panic
 
 test "however takes are cut or ended, their reports count each due refresh once" (seed: u32) {
@@ -110,7 +111,7 @@ test "however takes are cut or ended, their reports count each due refresh once"
   frame_time = 20ms * interval
   cuts = List.filled_by(rng.below(6), _ => 1ms * rng.between(200, 1500)).sorted()
   end = 1ms * rng.between(1501, 1700)
-  with Wall = threads.new<Int>(held_to(interval)) {
+  with Wall = threads.new<Int>(with_wide_margin(held_to(interval))) {
     taken = cores.map([0, 1, 2, 3], core => {
       var reports = List<Report>()
       if core == 3 {
@@ -124,16 +125,16 @@ test "however takes are cut or ended, their reports count each due refresh once"
         pause_until(end)
         if ending == :by_close { Wall.close() }
       } else if core == 0 and ending == :by_deadline {
-        _ = tasks.within(end, () => run_with_hangs(core, frame_time, seed))
+        _ = tasks.within(end, () => run_hanging_at_random(core, frame_time, seed))
       } else if core == 0 and ending == :by_panic {
         tasks.isolated(() => tasks.each_index(2, at => if at == 0 {
-          run_with_hangs(core, frame_time, seed)
+          run_hanging_at_random(core, frame_time, seed)
         } else {
           pause_until(end)
           panic("a bug in the caller's code")
         })) catch tasks.StopReport(_) {}
       } else {
-        run_with_hangs(core, frame_time, seed)
+        run_hanging_at_random(core, frame_time, seed)
       }
 
       reports
@@ -146,10 +147,10 @@ test "however takes are cut or ended, their reports count each due refresh once"
 
 test "two threads may take reports at once, as the display hangs and wakes" {
   sim.set_max_delay(0ms)
-  with Wall = threads.new<Int>(held_to(1)) {
+  with Wall = threads.new<Int>(with_wide_margin(held_to(1))) {
     taken = simulate(only: [], () => cores.map([0, 1, 2, 3, 4], core => {
       if core < 3 {
-        run_with_hangs(core, 20ms, 1)
+        run_hanging_at_random(core, 20ms, 1)
         return List<Report>()
       }
 
@@ -171,7 +172,7 @@ test "a pulse during a hang doesn't take back a refresh that has been counted" {
   sim.set_max_delay(0ms)
   with Wall = threads.new<Int>(Settings { ..at_50_hz(), max_move_percent: 50 }) {
     cores.each(4, core => if core < 3 {
-      run_with_hang(core)
+      run_freezing_at_frame_50(core)
     } else {
       pause_until(4005ms)
       expect Wall.take_report().missed == 148
@@ -192,7 +193,7 @@ test "if a panic stops every stage at once, the next report closes the chain" {
   sim.allow_panics(1)
   with Wall = threads.new<Int>(at_50_hz()) {
     tasks.isolated(() => tasks.each_index(4, at => if at < 3 {
-      run_with_hang(at)
+      run_freezing_at_frame_50(at)
     } else {
       pause_until(3010ms)
       panic("a bug in the caller's code")

@@ -3,13 +3,10 @@
 import framepace { Mode, RateRules, Settings }
 import random
 import ./rehearsal { Gpu, Rehearsal, Work, work }
+import ./scenes { after_a_minute, held_to }
 
-const held = Settings { period: 20ms, min_frame_time: 40ms, rate: RateRules { max_interval: 2 } }
-
-fn after_a_minute(settings: Settings, heavier: Work, is_heavier: fn(Int) -> Bool) -> Rehearsal {
-  var stage = Rehearsal(Settings { ..settings, mode: each(Mode.all) })
-  stage.run(1m, frame => if is_heavier(frame.number) { heavier } else { work(2ms, 3ms) })
-  stage
+fn light_unless(is_heavier: Bool, heavier: Work) -> Work {
+  if is_heavier { heavier } else { work(2ms, 3ms) }
 }
 
 test "a slightly heavier frame that keeps coming is allowed for, in either stage" {
@@ -17,21 +14,22 @@ test "a slightly heavier frame that keeps coming is allowed for, in either stage
     (Settings {}, 60, work(2ms, 5ms)),
     (Settings {}, 31, work(2ms, 5ms)),
     (Settings {}, 60, work(4ms, 3ms)),
-    (held, 50, work(2ms, 5ms)),
+    (held_to(2), 50, work(2ms, 5ms)),
   )
 
-  stage = after_a_minute(settings, heavier, number => number % one_in == 0)
+  stage = after_a_minute(settings, frame => light_unless(frame.number % one_in == 0, heavier))
   expect stage.missed_at.size <= 2 and stage.shown.last()?.delay() == 8ms
 }
 
 test "a lone heavier frame costs one refresh, and is then forgiven" {
-  stage = after_a_minute(Settings {}, work(2ms, 5ms), number => number == 600)
+  stage = after_a_minute(Settings {}, frame => light_unless(frame.number == 600, work(2ms, 5ms)))
   expect stage.missed_at.size == 1 and stage.pacer.displayed() > 3000
   expect stage.shown.all(shown => shown.frame.number < 602 or shown.delay() == 6ms)
 }
 
 test "a frame that's too slow for the rate is forgiven each time that it comes" {
-  stage = after_a_minute(Settings {}, each(work(2ms, 18ms), work(18ms, 3ms)), n => n % 60 == 0)
+  too_slow = each(work(2ms, 18ms), work(18ms, 3ms))
+  stage = after_a_minute(Settings {}, frame => light_unless(frame.number % 60 == 0, too_slow))
   expect stage.intervals == [1]
   later = stage.shown.filter(shown => shown.frame.number > 60 and shown.frame.number % 60 > 2)
   expect later.size > 3000 and later.all(shown => shown.delay() == 6ms)
@@ -40,7 +38,7 @@ test "a frame that's too slow for the rate is forgiven each time that it comes" 
 test "heavier frames that are further apart each miss, unless the history or the margin is longer" {
   (settings, misses) =
     each((Settings {}, 58), (Settings { history: 61 }, 2), (Settings { margin: 2ms }, 0))
-  stage = after_a_minute(settings, work(2ms, 5ms), number => number % 61 == 0)
+  stage = after_a_minute(settings, frame => light_unless(frame.number % 61 == 0, work(2ms, 5ms)))
   expect stage.missed_at.size == misses
 }
 

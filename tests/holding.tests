@@ -5,13 +5,8 @@ import framepace { Frame, Mode, Pacer, RateRules, Settings }
 import random
 import sim
 import tasks
-import ./rehearsal { Gpu, Pulse, Rehearsal, Work, work }
-
-// A 50 Hz wall, filmed at 25 fps.
-fn filmed_at_25_fps(min_frame_time: Duration) -> Rehearsal {
-  rate = RateRules { camera_interval: 2 }
-  Rehearsal(Settings { period: 20ms, mode: each(Mode.all), rate, min_frame_time })
-}
+import ./rehearsal { Gpu, Rehearsal, Work, work }
+import ./scenes { Trouble, after_a_minute, cause_trouble, filmed_at_25_fps, held_to, in_each_mode }
 
 test "light work stays at half the rate, and trails by just its time and the margin" {
   var stage = Rehearsal(Settings { period: 20ms, mode: each(Mode.all), min_frame_time: 40ms })
@@ -48,9 +43,11 @@ test "a shortest frame time that would film as judder gets the next interval tha
 }
 
 fn after_heavy_every_other_10s(min_frame_time: Duration) -> Rehearsal {
-  var stage = filmed_at_25_fps(min_frame_time)
-  stage.run(1m, frame => work(2ms, if frame.started_at % 20s >= 10s { 25ms } else { 3ms }))
-  stage
+  settings = Settings { ..filmed_at_25_fps, min_frame_time }
+  after_a_minute(
+    settings,
+    frame => work(2ms, if frame.started_at % 20s >= 10s { 25ms } else { 3ms }),
+  )
 }
 
 test "a scene that's heavy in places keeps changing its rate, unless it's held" {
@@ -78,7 +75,7 @@ test "a held rate drops and recovers through the intervals that film evenly" {
 }
 
 test "a held rate locks to the camera, even by gaps that are shorter than the shortest frame time" {
-  var stage = filmed_at_25_fps(40ms)
+  var stage = Rehearsal(in_each_mode(Settings { ..filmed_at_25_fps, min_frame_time: 40ms }))
   for frame in 0..250 { stage.pulse_at(35ms + 40ms * frame) }
   stage.run(10s, _ => work(2ms, 3ms))
   times = stage.shown.map(shown => shown.at)
@@ -94,10 +91,7 @@ test "the rate never changes if the shortest frame time is as long as the slowes
 }
 
 test "work that's a little too slow for the slowest rate loses pictures, but they stay fresh" {
-  rate = RateRules { max_interval: 2 }
-  var stage = Rehearsal(Settings { period: 20ms, mode: each(Mode.all), rate, min_frame_time: 40ms })
-  stage.run(1m, _ => work(2ms, 41ms))
-  report = stage.pacer.report
+  report = after_a_minute(held_to(2), _ => work(2ms, 41ms)).pacer.report
   expect (report.shown, report.missed, report.last_delay) == (1000, 498, 44ms)
 }
 
@@ -150,12 +144,13 @@ test "steady work that fits a held rate misses nothing from the start, and keeps
 fn after_trouble(settings: Settings, seed: u32) -> Rehearsal {
   var rng = random.new(seed), stage = Rehearsal(settings)
   stage.gpu = Gpu.all[rng.below(Gpu.all.size)]
-  for _ in 0..6 {
-    stage.display_wakes_at = stage.now + 1ms * rng.below(150)
-    stage.pulses.push_back(Pulse { time: 1ms * rng.below(2000), given_at: stage.now })
-    limit = rng.between(1, 90)
-    stage.run(300ms, _ => work(1ms * rng.below(limit), 1ms * rng.below(limit)))
-  }
+  cause_trouble(edit stage, edit rng, Trouble {
+    spells: 6,
+    spell_time: 300ms,
+    longest_sleep: 150ms,
+    longest_stage: 90ms,
+    has_pulses: true,
+  })
 
   stage.run(5s, _ => work(2ms, 3ms))
   stage

@@ -1,8 +1,7 @@
 import framepace { Extent, Mode, Pacer, RateRules, Settings }
 import random
 import ./rehearsal { Gpu, Rehearsal, work }
-
-fn every_10ms(mode: Mode) -> Settings { Settings { period: 10ms, mode, history: 8 } }
+import ./scenes { Trouble, cause_trouble, every_10ms }
 
 // Tenths of a millisecond, up to one period.
 type Tenths = u8 where it <= 100
@@ -195,24 +194,21 @@ test "the rules hold, and pictures keep coming, under any load" (seed: u32) {
 
   stage.oversleep = 1ms * rng.below(4)
   stage.gpu = each(Gpu.all)
+  one_spell = Trouble { spells: 1, spell_time: 400ms, longest_sleep: 80ms, longest_stage: 40ms }
   for _ in 0..4 {
     stage.pacer.resize(Extent { width: rng.between(1, 2), height: rng.between(1, 2) })
-    stage.display_wakes_at = stage.now + 1ms * rng.below(80)
-    (start, limit) = (stage.now, rng.between(1, 40))
-    stage.run(400ms, _ => work(1ms * rng.below(limit), 1ms * rng.below(limit)))
+    start = stage.now
+    cause_trouble(edit stage, edit rng, one_spell)
     expect not stage.shown_since(start).is_empty()
   }
 }
 
-fn cause_trouble(edit stage: Rehearsal, edit rng: random.Rng) {
-  for _ in 0..3 {
-    stage.oversleep = 1ms * rng.below(4)
-    stage.display_wakes_at = stage.now + 1ms * rng.below(80)
-    limit = rng.between(1, 60)
-    stage.run(200ms, _ => work(1ms * rng.below(limit), 1ms * rng.below(limit)))
-  }
-
-  stage.oversleep = 0s
+const bad_start = Trouble {
+  spells: 3,
+  spell_time: 200ms,
+  longest_sleep: 80ms,
+  longest_stage: 60ms,
+  has_late_starts: true,
 }
 
 // Whatever went wrong before, it mustn't leave the picture stale or stuttering for good.
@@ -234,7 +230,7 @@ test "after any trouble, light work gets back the full rate and its own delay" (
   })
 
   stage.gpu = each(Gpu.all)
-  cause_trouble(edit stage, edit rng)
+  cause_trouble(edit stage, edit rng, bad_start)
 
   // With only two buffers, both stages and the margin have to fit in 85% of a period.
   most = if stage.pacer.settings.buffers == 2 { 32 } else { 74 }
@@ -261,7 +257,7 @@ test "after any trouble, steady work that only just fits stops missing refreshes
   })
 
   stage.gpu = each(Gpu.all)
-  cause_trouble(edit stage, edit rng)
+  cause_trouble(edit stage, edit rng, bad_start)
   stage.run(12s, _ => load)
   expect stage.missed_at.filter(at => at >= 12s) == []
   expect stage.shown_since(12s).size >= 20

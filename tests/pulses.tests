@@ -3,6 +3,7 @@
 import framepace { Mode, MovePercent, Pacer, RateRules, Settings }
 import random
 import ./rehearsal { Gpu, Pulse, Rehearsal, Work, work }
+import ./scenes { filmed_at_25_fps, in_each_mode }
 
 fn after_pulses(times: [Duration]) -> Rehearsal {
   var stage = Rehearsal(Settings { period: 10ms, mode: each(Mode.all) })
@@ -51,8 +52,7 @@ test "the wall locks to a camera at 59.94 fps, and carries on when the pulses st
 }
 
 test "a pulse on a refresh between two shutters pulls the wall a whole refresh, gradually" {
-  rate = RateRules { camera_interval: 2 }
-  var stage = Rehearsal(Settings { period: 20ms, mode: each(Mode.all), rate })
+  var stage = Rehearsal(in_each_mode(filmed_at_25_fps))
 
   // A pulse that ties with a refresh may be given on either side of it.
   early = each(0s, 1us)

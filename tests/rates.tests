@@ -1,14 +1,15 @@
 import framepace { Extent, Mode, Pacer, RateRules, Settings }
 import random
 import ./rehearsal { Rehearsal, Work, work }
+import ./scenes { every_10ms }
 
-fn every_10ms(mode: Mode) -> Settings {
-  Settings { period: 10ms, mode, history: 8, rate: RateRules { spare_frames_to_recover: 20 } }
+fn quick_to_recover(mode: Mode) -> Settings {
+  Settings { ..every_10ms(mode), rate: RateRules { spare_frames_to_recover: 20 } }
 }
 
 // A stage that has just been forced down to half the rate.
 fn at_half_rate(mode: Mode) -> Rehearsal {
-  var stage = Rehearsal(every_10ms(mode))
+  var stage = Rehearsal(quick_to_recover(mode))
   stage.run(500ms, _ => work(2ms, 14ms))
   expect stage.pacer.interval() == 2
   stage
@@ -28,7 +29,7 @@ test "a stall lowers the rate at exactly the configured miss" {
 }
 
 test "misses that are far apart never lower the rate" {
-  var stage = Rehearsal(every_10ms(each(Mode.all)))
+  var stage = Rehearsal(quick_to_recover(each(Mode.all)))
   stage.run(2s, frame => work(2ms, if frame.number % 20 == 0 { 12ms } else { 3ms }))
   expect stage.missed_at.size == 9 and stage.pacer.interval() == 1
 }
@@ -92,7 +93,7 @@ test "work that fills every refresh keeps its rate through lone misses, with any
   draw = 100us * rng.below(100)
   load = work(simulate, if buffers == 2 { min(draw, 10ms - simulate) } else { draw })
   margin = 500us * rng.below(each(4, 100))
-  var stage = Rehearsal(Settings { ..every_10ms(each(Mode.all)), buffers, margin })
+  var stage = Rehearsal(Settings { ..quick_to_recover(each(Mode.all)), buffers, margin })
   for _ in 0..5 {
     stage.run(500ms, _ => load)
     stage.display_wakes_at = stage.pacer.next_refresh + 10ms
@@ -105,7 +106,7 @@ test "work that fills every refresh keeps its rate through lone misses, with any
 // The margin is what allows for a late display, so this work really is too slow.
 test "work that a late display leaves no time for lowers the rate" {
   buffers = each(2, 3)
-  var stage = Rehearsal(Settings { ..every_10ms(each(Mode.all)), buffers })
+  var stage = Rehearsal(Settings { ..quick_to_recover(each(Mode.all)), buffers })
   load = if buffers == 2 { work(4800us, 5ms) } else { work(9900us, 9900us) }
   while stage.now < 2s {
     stage.display_wakes_at = stage.pacer.next_refresh + 500us
@@ -120,7 +121,7 @@ type Millis = u8 where 1 <= it <= 19
 test "steady work settles at the fastest rate that it fits" (simulate: Millis, draw: Millis) {
   buffers = each(2, 3, 4)
   load = work(1ms * simulate, 1ms * draw)
-  var stage = Rehearsal(Settings { ..every_10ms(each(Mode.all)), buffers, margin: 0s })
+  var stage = Rehearsal(Settings { ..quick_to_recover(each(Mode.all)), buffers, margin: 0s })
   stage.run(2s, _ => load)
 
   slowest_stage = Int(max(simulate, draw)).ceil_div(10)
@@ -131,7 +132,7 @@ test "steady work settles at the fastest rate that it fits" (simulate: Millis, d
 }
 
 test "work that's too slow even for the slowest rate still isn't left to go stale" {
-  var stage = Rehearsal(Settings { ..every_10ms(each(Mode.all)), buffers: 6 })
+  var stage = Rehearsal(Settings { ..quick_to_recover(each(Mode.all)), buffers: 6 })
   stage.run(3s, _ => work(2ms, 70ms))
   expect stage.pacer.interval() == 4
   expect stage.shown_since(2s).size >= 12
@@ -195,7 +196,7 @@ test "one heavier frame in each run keeps the rate down" {
 }
 
 test "a machine that was suspended for years drops one step, and carries on" {
-  var stage = Rehearsal(every_10ms(each(Mode.all)))
+  var stage = Rehearsal(quick_to_recover(each(Mode.all)))
   stage.run(101ms, _ => work(1ms, 1ms))
   var pacer = copy stage.pacer
   later = 24h * 3650
@@ -224,7 +225,7 @@ test "misses that are slept through lower the rate, even if one spare frame woul
 }
 
 test "the frame that's shown as the display wakes is the first toward ending the run" {
-  var stage = Rehearsal(every_10ms(each(Mode.all)))
+  var stage = Rehearsal(quick_to_recover(each(Mode.all)))
   stage.run(101ms, _ => work(1ms, 1ms))
   (between, interval) = each((5, 2), (6, 1))
   for _ in 0..3 {
@@ -269,7 +270,7 @@ fn interval_after_overload(settings: Settings, load: Work) -> Int {
 
 test "each step of recovery is judged by the rate that it leads to, and the configured share" {
   (spare_percent, faster) = (each(0, 15, 50), each(1, 2, 3))
-  settings = Settings { ..every_10ms(each(Mode.all)), spare_percent }
+  settings = Settings { ..quick_to_recover(each(Mode.all)), spare_percent }
   limit = 100us * (100 - spare_percent) * faster
   is_drawing = each(true, false)
   for (time, interval) in [(limit, faster), (limit + 1us, faster + 1)] {
@@ -280,7 +281,7 @@ test "each step of recovery is judged by the rate that it leads to, and the conf
 
 test "the run toward recovery begins when the heavy frames are forgotten, in either stage" {
   heavy = each(work(14ms, 2ms), work(2ms, 14ms))
-  var stage = Rehearsal(every_10ms(each(Mode.all)))
+  var stage = Rehearsal(quick_to_recover(each(Mode.all)))
   stage.run(500ms, _ => heavy)
   expect stage.pacer.interval() == 2
   start = stage.now

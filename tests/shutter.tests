@@ -5,14 +5,10 @@ import random
 import sim
 import tasks
 import ./rehearsal { Rehearsal, work }
-
-// A 50 Hz wall, filmed at 25 fps.
-fn filmed_at_25_fps(mode: Mode) -> Rehearsal {
-  Rehearsal(Settings { period: 20ms, mode, rate: RateRules { camera_interval: 2 } })
-}
+import ./scenes { Trouble, cause_trouble, filmed_at_25_fps, in_each_mode }
 
 fn after_drawing_slows(mode: Mode, from_frame: Int) -> Rehearsal {
-  var stage = filmed_at_25_fps(mode)
+  var stage = Rehearsal(Settings { ..filmed_at_25_fps, mode })
   stage.run(5s, frame => work(2ms, if frame.number >= from_frame { 25ms } else { 3ms }))
   stage
 }
@@ -35,7 +31,7 @@ test "half the rate lands on the shutter, whichever refresh it drops at" {
 }
 
 test "a display that wakes between shutters shows its picture, and gets back into step" {
-  var stage = filmed_at_25_fps(each(Mode.all))
+  var stage = Rehearsal(in_each_mode(filmed_at_25_fps))
   stage.run(2001ms, _ => work(2ms, 25ms))
   expect stage.pacer.interval() == 2 and stage.pacer.next_refresh == 2040ms
   misses = stage.pacer.report.missed
@@ -62,12 +58,8 @@ test "after any trouble, the camera films every picture for equally long" (seed:
     },
   })
 
-  for _ in 0..4 {
-    stage.display_wakes_at = stage.now + 1ms * rng.below(120)
-    limit = rng.between(1, 60)
-    stage.run(300ms, _ => work(1ms * rng.below(limit), 1ms * rng.below(limit)))
-  }
-
+  trouble = Trouble { spells: 4, spell_time: 300ms, longest_sleep: 120ms, longest_stage: 60ms }
+  cause_trouble(edit stage, edit rng, trouble)
   load = work(1ms, 1ms * rng.below(40))
   stage.run(6s, _ => load)
   times = stage.shown_since(6s).map(shown => shown.at)
@@ -77,7 +69,7 @@ test "after any trouble, the camera films every picture for equally long" (seed:
 }
 
 fn after_heavy_start(later_drawing: Duration) -> Rehearsal {
-  var stage = filmed_at_25_fps(each(Mode.all))
+  var stage = Rehearsal(in_each_mode(filmed_at_25_fps))
   stage.run(30s, frame => work(2ms, if frame.started_at < 5s { 45ms } else { later_drawing }))
   stage
 }

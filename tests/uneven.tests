@@ -3,19 +3,7 @@
 import framepace { Frame, Mode, RateRules, Settings }
 import random
 import ./rehearsal { Gpu, Rehearsal, Work, work }
-
-const held = Settings { period: 20ms, min_frame_time: 40ms, rate: RateRules { max_interval: 2 } }
-
-fn after_a_minute(
-  settings: Settings,
-  gpu: Gpu = :one_at_a_time,
-  load: fn(Frame) -> Work,
-) -> Rehearsal {
-  var stage = Rehearsal(Settings { ..settings, mode: each(Mode.all) })
-  stage.gpu = gpu
-  stage.run(1m, load)
-  stage
-}
+import ./scenes { after_a_minute, filmed_at_25_fps, held_to }
 
 // The pattern begins with frame 1.
 fn repeating(pattern: [Work], frame: Frame) -> Work { pattern[(frame.number - 1) % pattern.size] }
@@ -25,12 +13,13 @@ fn light_until(cut: Duration, then: Work, frame: Frame) -> Work {
 }
 
 test "light and heavy frames by turns don't cost a held take its pictures" {
-  stage = after_a_minute(held, frame => repeating([work(10ms, 10ms), work(25ms, 25ms)], frame))
+  stage =
+    after_a_minute(held_to(2), frame => repeating([work(10ms, 10ms), work(25ms, 25ms)], frame))
   expect stage.missed_at.size <= 3 and stage.missed_at.all(at => at <= 1s)
 }
 
 test "a held take settles after a cut to a heavier scene" {
-  stage = after_a_minute(held, frame => light_until(10s, work(25ms, 25ms), frame))
+  stage = after_a_minute(held_to(2), frame => light_until(10s, work(25ms, 25ms), frame))
   expect stage.missed_at.size <= 3 and stage.shown.last()?.delay() == 51ms
 }
 
@@ -79,16 +68,18 @@ test "a cut to a scene that fits half the rate drops just one step" {
 }
 
 test "steady drawings that overlap end at the rate that they fit" {
-  filmed = Settings { period: 20ms, rate: RateRules { camera_interval: 2 } }
-  stage = after_a_minute(filmed, :overlapping, _ => work(6ms, 36ms))
+  stage = after_a_minute(filmed_at_25_fps, :overlapping, _ => work(6ms, 36ms))
   expect stage.intervals == [1, 2] and stage.shown.last()?.delay() == 43ms
   expect after_a_minute(Settings {}, :overlapping, _ => work(6ms, 45ms)).intervals == [1, 2, 3]
 }
 
 // The second heavy drawing overlaps the first, and counts as 32 ms.
 test "a cut to drawings that look quicker than they are drops just one step" {
-  filmed = Settings { period: 20ms, rate: RateRules { camera_interval: 2 } }
-  stage = after_a_minute(filmed, :overlapping, frame => light_until(3s, work(32ms, 36ms), frame))
+  stage = after_a_minute(
+    filmed_at_25_fps,
+    :overlapping,
+    frame => light_until(3s, work(32ms, 36ms), frame),
+  )
   expect stage.intervals == [1, 2] and stage.shown.last()?.delay() == 69ms
 }
 
