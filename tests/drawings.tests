@@ -3,6 +3,7 @@
 import framepace { Mode, Pacer, RateRules, Settings }
 import random
 import ./rehearsal { Gpu, Rehearsal, work }
+import ./scenes { after_a_minute, filmed_at_25_fps, light_until, repeating }
 
 fn full_rate(mode: Mode) -> Settings {
   Settings { period: 10ms, mode, buffers: 8, history: 8, rate: RateRules { max_interval: 1 } }
@@ -141,4 +142,47 @@ test "however a scene gets heavier, it settles with every picture on time" (seed
   expect stage.missed_at.filter(at => at >= 13s) == [] and settled.size >= 25
   expect settled.all(shown => shown.at == shown.frame.show_at)
   expect settled.all(shown => shown.delay() <= simulate + draw + settings.margin)
+}
+
+test "steady drawings that overlap end at the rate that they fit" {
+  stage = after_a_minute(filmed_at_25_fps, :overlapping, _ => work(6ms, 36ms))
+  expect stage.intervals == [1, 2] and stage.shown.last()?.delay() == 43ms
+  expect after_a_minute(Settings {}, :overlapping, _ => work(6ms, 45ms)).intervals == [1, 2, 3]
+}
+
+// The second heavy drawing overlaps the first, and counts as 32 ms.
+test "a cut to drawings that look quicker than they are drops just one step" {
+  stage = after_a_minute(
+    filmed_at_25_fps,
+    :overlapping,
+    frame => light_until(3s, work(32ms, 36ms), frame),
+  )
+  expect stage.intervals == [1, 2] and stage.shown.last()?.delay() == 69ms
+}
+
+// The slowest drawing overlaps the one before it after each miss, and is drawn alone otherwise.
+test "a heavier drawing that's hidden every other time is allowed for, with a short history" {
+  (period, margin, history, pattern) = each(
+    (20ms, 1ms, 3, [work(17600us, 10400us), work(16ms, 16ms), work(12ms, 20ms)].list()),
+    (
+      20ms,
+      0s,
+      4,
+      [work(7ms, 9ms), work(12ms, 16ms), work(7360us, 18300us), work(13600us, 15400us)].list(),
+    ),
+    (
+      10ms,
+      0s,
+      5,
+      [work(8170us, 6630us), work(6680us, 2990us), work(8ms, 8ms), work(5ms, 10ms)].list(),
+    ),
+  )
+
+  stage = after_a_minute(
+    Settings { period, margin, history, rate: RateRules { max_interval: 1 } },
+    :overlapping,
+    frame => repeating(pattern, frame),
+  )
+
+  expect stage.missed_at.count(at => at > 1s) == 0
 }

@@ -32,6 +32,16 @@ pub fn after_a_minute(
   stage
 }
 
+// The pattern begins with frame 1.
+pub fn repeating(pattern: [Work], frame: Frame) -> Work {
+  pattern[(frame.number - 1) % pattern.size]
+}
+
+// Light work, and then a cut to a heavier scene.
+pub fn light_until(cut: Duration, then: Work, frame: Frame) -> Work {
+  if frame.started_at < cut { work(2ms, 3ms) } else { then }
+}
+
 // Trouble comes in spells. The display oversleeps as each begins, and its frames take random times.
 pub data Trouble {
   spells: Int,
