@@ -1,5 +1,7 @@
 // Decides how many refreshes each picture stays on the screen for, which is called the interval.
 
+part proofs/rate
+
 pub type Count = Int where it >= 1
 
 pub data RateRules {
@@ -91,7 +93,7 @@ pub type Rate {
     @rules == old @rules and @fastest_interval == old @fastest_interval
   }
 
-pub fn Rate.new(rules: RateRules, fastest_interval: Count = 1) -> Rate {
+pub fn Rate.new(rules: RateRules, fastest_interval: Count) -> Rate {
   proved require rules.films_evenly(fastest_interval) and fastest_interval <= rules.max_interval
 
   Rate { rules, fastest_interval, interval: fastest_interval }
@@ -130,7 +132,7 @@ pub fn Rate.record_misses(edit self, count: Count) {
 pub fn Rate.is_nearly_recovered(self) -> Bool { @spare_run + 1 == @rules.spare_frames_to_recover }
 
 // Unless `may_recover`, a frame that would complete the run toward recovery leaves it one short.
-pub fn Rate.record_frame(edit self, effort: Effort, may_recover: Bool = true) {
+pub fn Rate.record_frame(edit self, effort: Effort, may_recover: Bool) {
   spec is_last = old @spare_run + 1 == (old @rules).spare_frames_to_recover
   spec completes_run = effort == :spare and is_last and may_recover
   spec good_frames = old @good_frames + Int(effort != :strained)

@@ -1,20 +1,20 @@
 // Plays one event for each letter, and returns the interval after each.
 fn intervals(events: Str, good_frames_to_end_run: Count = 3) -> Text {
-  var rate = Rate(RateRules {
+  rules = RateRules {
     misses_to_drop: 3,
     good_frames_to_end_run,
     spare_frames_to_recover: 4,
     max_interval: 3,
-  })
+  }
 
-  var out = ""
+  var rate = Rate(rules, fastest_interval: 1), out = ""
   for event in events.chars {
     match event {
       'x' => rate.record_misses(1)
       'X' => rate.record_misses(1000)
-      '!' => rate.record_frame(:strained)
-      '.' => rate.record_frame(:kept)
-      's' => rate.record_frame(:spare)
+      '!' => rate.record_frame(:strained, may_recover: true)
+      '.' => rate.record_frame(:kept, may_recover: true)
+      's' => rate.record_frame(:spare, may_recover: true)
       else => panic("unknown event")
     }
 
@@ -80,7 +80,7 @@ test "drops and recoveries visit every interval that films evenly, and no other"
 
   for interval in reverse steps {
     expect rate.interval == interval
-    rate.record_frame(:spare)
+    rate.record_frame(:spare, may_recover: true)
   }
 
   expect rate.interval == steps[0]

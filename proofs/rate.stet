@@ -1,6 +1,7 @@
-// Laws about the rate over whole histories. This file is only here for its proofs.
+// Laws about the rate over whole histories. Nothing calls these functions, which are only here to
+// be proved.
 
-import ./rate { Count, Effort, Rate, RateRules }
+part of rate
 
 // A frame also says whether the rate may recover with it.
 pub type Event = misses(Count) | frame(Effort, Bool)
@@ -96,7 +97,7 @@ pub fn stutter(edit rate: Rate, gaps: [List<Effort>]) -> Bool {
     before = rate.interval
     rate.record_misses(1)
     if rate.interval > before or before == rate.rules.max_interval { return true }
-    for effort in gap { rate.record_frame(effort) }
+    for effort in gap { rate.record_frame(effort, may_recover: true) }
   }
 
   false
@@ -116,6 +117,6 @@ pub fn spare_in_a_row(edit rate: Rate) {
         and rate.spare_run == start.spare_run + done - start.rules.spare_frames_to_recover
     }
 
-    rate.record_frame(:spare)
+    rate.record_frame(:spare, may_recover: true)
   }
 }
