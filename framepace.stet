@@ -384,7 +384,7 @@ pub fn Pacer.signal_simulated(edit self, frame: Int, now: Duration) fails WrongF
   slot.simulated_at = @now
   slot.cost.simulation = @now - @simulating_since
   took = slot.cost.simulation
-  @simulation_times.record(took, may_repeat: if @fits_so_far(frame) { took } else { 0s })
+  @simulation_times.record(took, repeat_limit: if @fits_so_far(frame) { took } else { none })
 }
 
 // Returns the next frame to draw, if its simulation has finished. Several may be out at once.
@@ -423,7 +423,7 @@ pub fn Pacer.signal_drawn(edit self, frame: Int, now: Duration) fails WrongFrame
   slot.cost.drawing = took
   if is_doubted or not slot.may_overlap { @lone_drawing_times = (@lone_drawing_times.1, took) }
   if not slot.may_overlap { @last_drawn_alone = frame }
-  @drawing_times.record(took, may_repeat: @drawing_that_may_repeat(frame))
+  @drawing_times.record(took, repeat_limit: @drawing_that_may_repeat(frame))
   @last_drawn_at = @now
   if @is_near_miss(frame) { @last_near_miss = frame }
 }
@@ -923,10 +923,10 @@ fn Pacer.drawing_time(self, number: Size) -> Duration {
 // A miss bunches the next frames up, and a heavy drawing that then overlaps looks quick. If it were
 // forgotten for that, it would miss again. So it may be as heavy as its whole time out, unless the
 // heavy one is too slow for the rate, or is the lone drawing that this one waited behind.
-fn Pacer.drawing_that_may_repeat(self, number: Size) -> Duration {
+fn Pacer.drawing_that_may_repeat(self, number: Size) -> Duration? {
   proved require number >= 1
 
-  if not @fits_so_far(number) { return 0s }
+  if not @fits_so_far(number) { return none }
   slot = @slot(number)
   out = @now - slot.simulated_at
   heaviest = @drawing_times.slowest_seen()

@@ -1,5 +1,7 @@
 // Predicts how long a stage will take, from its most recent times.
 
+import ./ring { Ring }
+
 pub type HistoryLength = Size where it >= 1
 
 // Only the extremes are needed, so the samples are searched again only when one of those expires.
@@ -11,6 +13,20 @@ fn Extremes.add(edit self, time: Duration) {
   @fastest = min(@fastest, time)
   @second_slowest = max(@second_slowest, min(@slowest, time))
   @slowest = max(@slowest, time)
+}
+
+fn Extremes.among(samples: [Duration]) -> Extremes {
+  proved require samples.size >= 1 and every sample in samples { sample >= 0s }
+  claim result.describe(samples)
+
+  var extremes = Extremes.of(samples[0])
+  for at, sample in samples[1..] {
+    invariant extremes.describe(samples[..at + 1])
+
+    extremes.add(sample)
+  }
+
+  extremes
 }
 
 spec fn Extremes.describe(self, samples: [Duration]) -> Bool {
@@ -27,35 +43,29 @@ spec fn is_second_slowest(time: Duration, samples: [Duration]) -> Bool {
 }
 
 // The greatest of the last few times, which all begin as 0s.
-type Peak { ring: List<Duration>, next: Size = 0, greatest: Duration = 0s } where next < ring.size
-  claim @ring.has(@greatest) and every time in @ring { time <= @greatest }
-
-// The oldest is first.
-spec fn Peak.recent(self) -> [Duration] { @ring[@next..] + @ring[..@next] }
+type Peak { ring: Ring, greatest: Duration = 0s }
+  claim @ring.is_full and @ring.places.has(@greatest)
+  claim every time in @ring.places { time <= @greatest }
 
 fn Peak.record(edit self, time: Duration) {
-  claim @recent() == (old self).recent()[1..] + [time]
+  claim @ring.recent() == (old @ring).recent()[1..] + [time]
 
-  expired = replace(edit @ring[@next], time)
+  expired = @ring.push(time)
   if time >= @greatest {
     @greatest = time
   } else if expired == @greatest {
-    @greatest = @ring.max() else panic("the ring isn't empty")
+    @greatest = @ring.places.max() else panic("the ring isn't empty")
   }
-
-  @next = if @next + 1 < @ring.size { @next + 1 } else { 0 }
 }
 
 pub type History {
-  ring: List<Duration>,
-  next: Size = 0,
-  is_full: Bool = false,
+  ring: Ring,
   latest: Duration,
   extremes: Extremes,
   // How much of each recent time had been seen before. This outlasts the earlier sample.
   repeats: Peak,
-} where next < ring.size and ring.size >= 2
-  claim @latest >= 0s and every sample in @ring { sample >= 0s }
+} where ring.places.size >= 2
+  claim @latest >= 0s and every sample in @ring.places { sample >= 0s }
   // The extremes are never stale.
   claim if @samples().is_empty() {
     @extremes.fastest == @extremes.slowest == @latest
@@ -63,59 +73,47 @@ pub type History {
     @extremes.describe(@samples()) and @latest <= @extremes.slowest
   }
 
-// The times that are remembered, in the ring's order.
-spec fn History.samples(self) -> [Duration] {
-  if @is_full { @ring } else { @ring[..@next] }
-}
-
-// The same, with the oldest first.
-spec fn History.recent(self) -> [Duration] {
-  if @is_full { @ring[@next..] + @ring[..@next] } else { @ring[..@next] }
-}
+spec fn History.samples(self) -> [Duration] { @ring.times() }
 
 // `guess` is the prediction until there's a sample. At least two are kept, so that one stall can't
 // become the fastest.
 pub fn History.new(length: HistoryLength, guess: Duration) -> History {
   require guess >= 0s
-  claim result.recent().is_empty() and result.ring.size == max(length, 2) and result.latest == guess
-  claim result.repeats.recent().size == length and result.repeats.greatest == 0s
+  claim result.ring.recent().is_empty() and result.ring.places.size == max(length, 2)
+  claim result.latest == guess
+  claim result.repeats.ring.recent().size == length and result.repeats.greatest == 0s
 
   History {
-    ring: List.filled(max(length, 2), 0s),
+    ring: Ring.empty(max(length, 2)),
     latest: guess,
     extremes: Extremes.of(guess),
-    repeats: Peak { ring: List.filled(length, 0s) },
+    repeats: Peak { ring: Ring.of_zeros(length) },
   }
 }
 
-// As much of `may_repeat` as has been seen lately counts as a repeat.
-pub fn History.record(edit self, time: Duration, may_repeat: Duration) {
+// Remembers a stage's latest time, and forgets the oldest if the history is full.
+//
+// It also remembers how much of the work is a repeat, which `safe` never forgives. That's as much
+// as has been seen lately, up to `repeat_limit`. With none, nothing of it counts as a repeat.
+pub fn History.record(edit self, time: Duration, repeat_limit: Duration?) {
   require time >= 0s
-  claim @latest == time and @ring.size == old @ring.size
-  claim @recent() == (old self).recent()[Int(old @is_full)..] + [time]
-  claim @repeats.recent()
-    == (old @repeats).recent()[1..] + [min(may_repeat, (old self).slowest_seen())]
+  claim @latest == time and @ring.places.size == old @ring.places.size
+  claim @ring.recent() == (old @ring).recent()[Int(old @ring.is_full)..] + [time]
+  claim @repeats.ring.recent()
+    == (old @repeats).ring.recent()[1..] + [min(repeat_limit else 0s, (old self).slowest_seen())]
 
-  @repeats.record(min(may_repeat, @slowest_seen()))
-  expired = replace(edit @ring[@next], time)
-  if @next == 0 and not @is_full {
+  @repeats.record(min(repeat_limit else 0s, @slowest_seen()))
+  (was_empty, was_full) = (@ring.is_empty(), @ring.is_full)
+  expired = @ring.push(time)
+  if was_empty {
     @extremes = Extremes.of(time)
-  } else if not @is_full or @extremes.fastest < expired < @extremes.second_slowest {
+  } else if not was_full or @extremes.fastest < expired < @extremes.second_slowest {
     @extremes.add(time)
   } else if expired != time {
-    var extremes = Extremes.of(@ring[0])
-    for at, sample in @ring[1..] {
-      invariant extremes.describe(@ring[..at + 1])
-
-      extremes.add(sample)
-    }
-
-    @extremes = extremes
+    @extremes = Extremes.among(@ring.places)
   }
 
   @latest = time
-  @next = if @next + 1 < @ring.size { @next + 1 } else { 0 }
-  if @next == 0 { @is_full = true }
 }
 
 // The least of the remembered times, or the guess if there are none.
@@ -133,8 +131,7 @@ pub fn History.fastest(self) -> Duration {
 pub fn History.slowest_seen(self) -> Duration {
   claim result == max(@samples().max() else @repeats.greatest, @repeats.greatest)
 
-  is_empty = @next == 0 and not @is_full
-  if is_empty { @repeats.greatest } else { max(@extremes.slowest, @repeats.greatest) }
+  if @ring.is_empty() { @repeats.greatest } else { max(@extremes.slowest, @repeats.greatest) }
 }
 
 // The time to allow for.
@@ -143,12 +140,12 @@ pub fn History.slowest_seen(self) -> Duration {
 // long as it's remembered. It isn't lone if it repeated one that has since been forgotten. The
 // latest sample always counts, since it may be the start of heavier work.
 pub fn History.safe(self) -> Duration {
-  claim result >= @latest and every repeat in @repeats.ring { result >= repeat }
-  claim @samples().count(sample => sample > result) <= Int(@is_full)
+  claim result >= @latest and every repeat in @repeats.ring.places { result >= repeat }
+  claim @samples().count(sample => sample > result) <= Int(@ring.is_full)
   claim result == @latest
-    or @repeats.ring.has(result)
-    or @samples().count(sample => sample >= result) > Int(@is_full)
+    or @repeats.ring.places.has(result)
+    or @samples().count(sample => sample >= result) > Int(@ring.is_full)
 
-  usual = if @is_full { max(@extremes.second_slowest, @latest) } else { @extremes.slowest }
+  usual = if @ring.is_full { max(@extremes.second_slowest, @latest) } else { @extremes.slowest }
   max(usual, @repeats.greatest)
 }

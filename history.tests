@@ -1,7 +1,7 @@
 fn history_of(length: HistoryLength, times: [Duration], fits: Bool = true) -> History {
   var history = History(length, 16ms)
   for time in times {
-    history.record(time, may_repeat: if fits { time } else { 0s })
+    history.record(time, repeat_limit: if fits { time } else { none })
   }
 
   history
@@ -33,7 +33,7 @@ test "it agrees with sorting the last few samples" (samples: List<(Millis, Bool)
   times = samples.map(((ms, _)) => Duration.from_ms(ms))
   var history = History(length, 16ms)
   for at, time in times {
-    history.record(time, may_repeat: if samples[at].1 { time } else { 0s })
+    history.record(time, repeat_limit: if samples[at].1 { time } else { none })
     recent = times[..at + 1].last_items(length).sorted()
     forgiven = if recent.size == length { 1 } else { 0 }
     fastest = times[..at + 1].last_items(max(length, 2)).sorted()[0]
