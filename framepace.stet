@@ -15,55 +15,19 @@ import ./history { History }
 import ./rate { Effort, Rate }
 import ./report
 import ./schedule { Schedule, end_of_time }
+import ./settings { Cost }
 
 pub type BufferCount = chain.BufferCount
 pub type Count = rate.Count
+pub type Extent = settings.Extent
 pub type Fences = chain.Fences
 pub type HistoryLength = history.HistoryLength
+pub type Mode = settings.Mode
 pub type MovePercent = schedule.MovePercent
 pub type RateRules = rate.RateRules
 pub type Report = report.Report
+pub type Settings = settings.Settings
 pub type WrongFrame = chain.WrongFrame
-
-// Which frame to show when several are ready.
-// - `queued` shows the oldest, so every frame is seen.
-// - `newest_only` shows the newest, and discards those before it.
-pub type Mode = queued | newest_only
-
-// A picture's size in pixels.
-pub data Extent { width: Count, height: Count }
-
-pub data Settings {
-  // The size of the frames, until `resize` is called.
-  extent: Extent = Extent { width: 1920, height: 1080 },
-  // The time between refreshes.
-  period: Duration = 16667us,
-  buffers: BufferCount = 3,
-  mode: Mode = :newest_only,
-  // How long before its refresh a frame is meant to be finished.
-  margin: Duration = 1ms,
-  // How many recent frames the predictions come from.
-  history: HistoryLength = 60,
-  rate: RateRules = RateRules {},
-  // A frame has time to spare if, at the next faster rate, it would leave this much time unused.
-  spare_percent: Int = 15,
-  // The most that one pulse moves the refreshes, as a percentage of the period.
-  max_move_percent: MovePercent = 3,
-  // However light the work is, each picture stays for enough periods to last this long.
-  min_frame_time: Duration = 0s,
-}
-  where period > 0s
-    and margin >= 0s
-    and 0 <= spare_percent < 100
-    and 0s <= min_frame_time <= period * rate.max_interval
-
-// The fewest refreshes that last the shortest frame time, and that wouldn't film as judder.
-fn Settings.fastest_interval(self) -> Count {
-  claim @is_fastest(result) and result <= @rate.max_interval
-  claim if @min_frame_time <= @period { result == 1 }
-
-  @rate.first_even_from(max(@min_frame_time.micros().ceil_div(@period.micros()), 1))
-}
 
 pub data Frame {
   number: Size,
@@ -94,9 +58,6 @@ pub fn Displayed.delay(self) -> Duration { @at - @frame.started_at }
 // - `missed`: no new frame was ready, so the old picture stays.
 // - `shown`: this frame replaces the old picture, whose buffer is released.
 pub type Refresh = not_due | blank | missed | shown(Displayed)
-
-// How long a frame spends in each stage.
-data Cost { simulation: Duration = 0s, drawing: Duration = 0s }
 
 // When the simulation has been told to start a frame, and the refresh that it's waiting for.
 internal data Plan { start: Duration, show_at: Duration }
@@ -664,34 +625,6 @@ spec fn Pacer.is_ready(self, number: Int, at: Duration) -> Bool {
   number <= @chain.drawn and max(slot.drawn_at, slot.show_at) <= at
 }
 
-// The interval films evenly and lasts the shortest frame time, and no shorter one does both.
-spec fn Settings.is_fastest(self, interval: Int) -> Bool {
-  @permits(interval) and every shorter in 1..interval { not @permits(shorter) }
-}
-
-spec fn Settings.permits(self, interval: Int) -> Bool {
-  @rate.films_evenly(interval) and @period.micros() * interval >= @min_frame_time.micros()
-}
-
-// The period is too short for a frame's budget to reach the end of time.
-spec fn Settings.is_in_range(self) -> Bool {
-  @period.micros() * @rate.max_interval * @buffers * 100 < end_of_time.micros()
-}
-
-// Each stage takes at most `budget`, and both with the margin take at most that for each buffer
-// that isn't on the screen. The numbers are in microseconds.
-spec fn Settings.allows(
-  self,
-  simulation: Duration,
-  drawing: Duration,
-  margin: Duration,
-  budget: Int,
-) -> Bool {
-  simulation.micros() <= budget
-    and drawing.micros() <= budget
-    and simulation.micros() + drawing.micros() + margin.micros() <= budget * (@buffers - 1)
-}
-
 // A frame that's shown within the time that its buffer has needs no room for the margin.
 spec fn Pacer.fits_rate(self, number: Int, shown_at: Duration) -> Bool {
   slot = @slot_of(number)
@@ -725,7 +658,7 @@ fn Pacer.effort(self, number: Size, shown_at: Duration) -> Effort {
   cost = @slot(number).cost
   kept_up = shown_at - @slot(number).started_at <= @frame_time() * (@chain.buffers - 1)
   margin = if kept_up { 0s } else { @settings.margin }
-  if not @fits(cost, margin, @frame_time()) { return :strained }
+  if not @settings.fits(cost, margin, @frame_time()) { return :strained }
   if @is_spare(cost) { :spare } else { :kept }
 }
 
@@ -741,14 +674,7 @@ fn Pacer.is_spare(self, cost: Cost) -> Bool {
   }
 
   faster = @settings.period * @rate.faster_interval()
-  @fits(feared, @settings.margin, faster * (100 - @settings.spare_percent) / 100)
-}
-
-// Whether frames of this cost can follow one another at this spacing. The stages overlap, as far as
-// there are buffers for them besides the one on the screen.
-fn Pacer.fits(self, cost: Cost, margin: Duration, spacing: Duration) -> Bool {
-  max(cost.simulation, cost.drawing) <= spacing
-    and cost.simulation + cost.drawing + margin <= spacing * (@chain.buffers - 1)
+  @settings.fits(feared, @settings.margin, faster * (100 - @settings.spare_percent) / 100)
 }
 
 // Whether a frame fits the rate, going by the stages that it has finished. If not, starting sooner
@@ -756,7 +682,7 @@ fn Pacer.fits(self, cost: Cost, margin: Duration, spacing: Duration) -> Bool {
 fn Pacer.fits_so_far(self, number: Size) -> Bool {
   proved require number >= 1
 
-  @fits(@slot(number).cost, @settings.margin, @frame_time())
+  @settings.fits(@slot(number).cost, @settings.margin, @frame_time())
 }
 
 fn Pacer.frame_to_show(self, at: Duration) -> Size? {
@@ -860,7 +786,7 @@ fn Pacer.is_near_miss(self, number: Size) -> Bool {
   slot = @slot(number)
   if @now <= slot.show_at { return false }
   if number > @chain.buffers { return @now - slot.show_at <= @frame_time() * 2 }
-  @now - slot.started_at <= @frame_time() * 2 and @fits(slot.cost, 0s, @frame_time())
+  @now - slot.started_at <= @frame_time() * 2 and @settings.fits(slot.cost, 0s, @frame_time())
 }
 
 // The least time that it's reasonable to hope for, from a stage that has been timed so many times.
