@@ -11,6 +11,7 @@ pub module
 must only panic explicitly
 
 import ./chain { Chain }
+import ./drawing_times { Drawing, DrawingTimes }
 import ./history { History }
 import ./rate { Effort, Rate }
 import ./report
@@ -87,23 +88,16 @@ pub type Pacer {
   schedule: Schedule,
   slots: List<Slot>,
   simulation_times: History,
-  drawing_times: History,
+  drawing_times: DrawingTimes,
   now: Duration = 0s,
   // What `try_start` last told its caller to wait for, until that frame starts.
   internal readonly plan: Plan? = none,
   // A stage is timed from when it could have begun, so that the predictions include the time that
   // its thread takes to wake.
   simulating_since: Duration = 0s,
-  last_drawn_at: Duration = 0s,
   last_show_at: Duration = 0s,
   // The latest refresh at the last call of `count_overdue` that found a due one waiting.
   counted_up_to: Duration = 0s,
-  // The times of the last two drawings that had nothing ahead of them.
-  lone_drawing_times: (Duration, Duration) = (0s, 0s),
-  // The last frame that was drawn with nothing ahead of it.
-  last_drawn_alone: Size = 0,
-  // The last frame that was drawn late, but no later than work that fits the rate can be.
-  last_near_miss: Size? = none,
   // The number of the refresh that showed the latest picture.
   last_picture: ProofOnly<Int> = proof_only(0),
 }
@@ -116,7 +110,7 @@ pub type Pacer {
   claim @next_refresh == end_of_time
     or @schedule.next_number() >= @last_picture + @rate.fastest_interval
   // Nothing is recorded in the future, so no stage takes less than no time.
-  claim max(@simulating_since, @last_drawn_at) <= @now
+  claim max(@simulating_since, @drawing_times.last_drawn_at) <= @now
   claim every slot in @slots { slot.simulated_at <= @now }
   claim @report.shown + @report.discarded <= @chain.shown
   // A refresh that has been promised is still there, at the time that was given for it.
@@ -181,7 +175,7 @@ pub fn Pacer.new(settings: Settings) -> Pacer {
     ),
     slots: List.filled(settings.buffers, Slot { extent: settings.extent }),
     simulation_times: History(settings.history, guess: frame_time),
-    drawing_times: History(settings.history, guess: frame_time),
+    drawing_times: DrawingTimes(History(settings.history, guess: frame_time)),
   }
 }
 
@@ -295,7 +289,8 @@ pub fn Pacer.try_start(edit self, now: Duration) -> Start {
   // It starts no sooner than the predictions and the margin ask, unless its caller has waited as
   // it was told to. That caller always gets its frame.
   claim if result is :go(frame) and not (old self).has_reached_plan(@now) {
-    frame.show_at - @now <= @simulation_times.safe() + @drawing_times.safe() + @settings.margin
+    frame.show_at - @now
+      <= @simulation_times.safe() + @drawing_times.history.safe() + @settings.margin
   }
 
   claim if result is :wait_until(time) {
@@ -344,8 +339,12 @@ pub fn Pacer.signal_simulated(edit self, frame: Int, now: Duration) fails WrongF
   edit slot = @slots[@chain.buffer_of(frame)]
   slot.simulated_at = @now
   slot.cost.simulation = @now - @simulating_since
-  took = slot.cost.simulation
-  @simulation_times.record(took, repeat_limit: if @fits_so_far(frame) { took } else { none })
+  cost = slot.cost
+  may_repeat = @settings.is_worth_allowing_for(cost, @frame_time())
+  @simulation_times.record(
+    cost.simulation,
+    repeat_limit: if may_repeat { cost.simulation } else { none },
+  )
 }
 
 // Returns the next frame to draw, if its simulation has finished. Several may be out at once.
@@ -377,16 +376,20 @@ pub fn Pacer.signal_drawn(edit self, frame: Int, now: Duration) fails WrongFrame
 
   @chain.signal_drawn(frame)
   @now = max(@now, now)
-  is_doubted = @doubts_lone_times(frame)
-  took = if is_doubted { @now - @slot(frame).simulated_at } else { @drawing_time(frame) }
+  frame_time = @frame_time()
   edit slot = @slots[@chain.buffer_of(frame)]
+  drawing = Drawing {
+    number: frame,
+    may_overlap: slot.may_overlap,
+    simulation_time: slot.cost.simulation,
+    started_at: slot.started_at,
+    simulated_at: slot.simulated_at,
+    drawn_at: @now,
+    show_at: slot.show_at,
+  }
+
   slot.drawn_at = @now
-  slot.cost.drawing = took
-  if is_doubted or not slot.may_overlap { @lone_drawing_times = (@lone_drawing_times.1, took) }
-  if not slot.may_overlap { @last_drawn_alone = frame }
-  @drawing_times.record(took, repeat_limit: @drawing_that_may_repeat(frame))
-  @last_drawn_at = @now
-  if @is_near_miss(frame) { @last_near_miss = frame }
+  slot.cost.drawing = @drawing_times.record(drawing, @settings, frame_time)
 }
 
 // Decides what the latest refresh shows. A frame that finished after that refresh waits for the
@@ -640,7 +643,7 @@ spec fn Pacer.has_time_to_spare(self, number: Int) -> Bool {
   @interval() > @rate.fastest_interval
     and @settings.allows(
       max(cost.simulation, @simulation_times.safe()),
-      max(cost.drawing, @drawing_times.safe()),
+      max(cost.drawing, @drawing_times.history.safe()),
       @settings.margin,
       @settings.period.micros() * @rate.faster_interval() * (100 - @settings.spare_percent) / 100,
     )
@@ -670,19 +673,11 @@ fn Pacer.is_spare(self, cost: Cost) -> Bool {
   // and recovering would itself cause a miss.
   feared = Cost {
     simulation: max(cost.simulation, @simulation_times.safe()),
-    drawing: max(cost.drawing, @drawing_times.safe()),
+    drawing: max(cost.drawing, @drawing_times.history.safe()),
   }
 
   faster = @settings.period * @rate.faster_interval()
   @settings.fits(feared, @settings.margin, faster * (100 - @settings.spare_percent) / 100)
-}
-
-// Whether a frame fits the rate, going by the stages that it has finished. If not, starting sooner
-// wouldn't save it, so its times don't count as repeats.
-fn Pacer.fits_so_far(self, number: Size) -> Bool {
-  proved require number >= 1
-
-  @settings.fits(@slot(number).cost, @settings.margin, @frame_time())
 }
 
 fn Pacer.frame_to_show(self, at: Duration) -> Size? {
@@ -708,7 +703,7 @@ fn Pacer.first_reachable_refresh(self, start: Duration) -> Duration {
   claim @schedule.keeps(result) and @schedule.is_due_in_step(result, @rate.interval)
 
   simulated_at = start + @hoped_for(@simulation_times, timed: @chain.simulated)
-  drawing = @hoped_for(@drawing_times, timed: @chain.drawn)
+  drawing = @hoped_for(@drawing_times.history, timed: @chain.drawn)
   earliest = max(max(simulated_at, @drawing_free_at(start, drawing)) + drawing, @now)
   var turn = @schedule.turn_from(earliest, @rate.interval)
   if @last_show_at >= @next_refresh {
@@ -750,7 +745,7 @@ fn Pacer.last_frame_ready_at(self, start: Duration) -> Duration? {
   if @chain.shown == @chain.simulated or @is_drawing_too_slow(start) { return none }
   if @chain.drawn < @chain.simulated { return @drawing_free_at(start, @expected_drawing()) }
   needs_head_start = @chain.drawn > @chain.buffers and @lead() > @frame_time()
-  if needs_head_start { @last_drawn_at } else { none }
+  if needs_head_start { @drawing_times.last_drawn_at } else { none }
 }
 
 // Whether the last drawing took more than a frame's time, or the current one has already.
@@ -762,31 +757,8 @@ fn Pacer.is_drawing_too_slow(self, now: Duration) -> Bool {
 // How long to expect of each drawing that's ahead of the next frame. Expecting too much leaves a
 // refresh empty, so this hopes for the best unless that has lately failed.
 fn Pacer.expected_drawing(self) -> Duration {
-  hoped = @hoped_for(@drawing_times, timed: @chain.drawn)
-  if not @has_missed_lately() { return hoped }
-  if @chain.drawn <= @chain.buffers { return @frame_time() }
-
-  // A prediction that's too slow for the rate may be from a stall. One that's quicker than the last
-  // lone drawing may be short, and then a frame that waited for a later refresh would miss that
-  // too.
-  feared = @drawing_times.safe()
-  is_short = feared < @lone_drawing_times.1 <= @frame_time()
-  if feared > @frame_time() or is_short { hoped } else { feared }
-}
-
-fn Pacer.has_missed_lately(self) -> Bool {
-  @last_near_miss is some(number) and @chain.drawn - number <= @settings.history
-}
-
-// Whether the drawing that has just finished is late, but no later than work that fits can be. A
-// slow start says nothing about what follows, so the first frame in each buffer has to fit itself.
-fn Pacer.is_near_miss(self, number: Size) -> Bool {
-  proved require number >= 1
-
-  slot = @slot(number)
-  if @now <= slot.show_at { return false }
-  if number > @chain.buffers { return @now - slot.show_at <= @frame_time() * 2 }
-  @now - slot.started_at <= @frame_time() * 2 and @settings.fits(slot.cost, 0s, @frame_time())
+  @drawing_times.wary_estimate(@chain.drawn, @settings, @frame_time())
+    else @hoped_for(@drawing_times.history, timed: @chain.drawn)
 }
 
 // The least time that it's reasonable to hope for, from a stage that has been timed so many times.
@@ -807,7 +779,8 @@ internal proof fn first_times_rule_out_nothing(pacer: Pacer, other: History, sta
   }
 
   claim if 1 <= pacer.fences().drawn <= pacer.settings.buffers {
-    Pacer { ..pacer, drawing_times: other }.first_reachable_refresh(start) == aim
+    drawing_times = pacer.drawing_times.with_history(other)
+    Pacer { ..pacer, drawing_times }.first_reachable_refresh(start) == aim
   }
 }
 
@@ -818,7 +791,7 @@ internal proof fn first_times_rule_out_nothing(pacer: Pacer, other: History, sta
 fn Pacer.lead(self) -> Duration {
   is_recovering = @rate.is_nearly_recovered() and @is_spare(Cost {})
   margin = if is_recovering { min(@settings.margin, @settings.period) } else { @settings.margin }
-  @simulation_times.safe() + @drawing_times.safe() + margin
+  @simulation_times.safe() + @drawing_times.history.safe() + margin
 }
 
 // When drawing would finish the frames that are already simulated, if each takes `time`.
@@ -828,59 +801,11 @@ fn Pacer.drawing_free_at(self, now: Duration, time: Duration) -> Duration {
   max(now, @drawing_since(@chain.drawn + 1) + time) + time * (waiting - 1)
 }
 
-// How long the drawing that has just finished counts as having taken.
-//
-// A GPU may have run it alongside the one before, and then it took longer than the gap between
-// them. If that gap were believed, frames would be aimed at refreshes that they can't meet, and
-// would go on overlapping for being late. So it counts as no quicker than drawing alone, if it was
-// out for that long. Two lone times are kept, so that one hitch isn't charged to those behind it.
-fn Pacer.drawing_time(self, number: Size) -> Duration {
-  proved require number >= 1
-
-  slot = @slot(number)
-  gap = @now - @drawing_since(number)
-  if not slot.may_overlap { return gap }
-  alone = min(@lone_drawing_times.0, @lone_drawing_times.1)
-  max(gap, min(alone, @now - slot.simulated_at))
-}
-
-// How heavy an earlier drawing the one that has just finished may be a repeat of.
-//
-// A miss bunches the next frames up, and a heavy drawing that then overlaps looks quick. If it were
-// forgotten for that, it would miss again. So it may be as heavy as its whole time out, unless the
-// heavy one is too slow for the rate, or is the lone drawing that this one waited behind.
-fn Pacer.drawing_that_may_repeat(self, number: Size) -> Duration? {
-  proved require number >= 1
-
-  if not @fits_so_far(number) { return none }
-  slot = @slot(number)
-  out = @now - slot.simulated_at
-  heaviest = @drawing_times.slowest_seen()
-  may_be_hidden = slot.may_overlap
-    and @has_missed_lately()
-    and max(out, heaviest) <= @frame_time()
-    and @lone_drawing_times.1 < heaviest
-  if may_be_hidden { out } else { slot.cost.drawing }
-}
-
-// Whether the drawing that has just finished is late, long after the last one that ran alone.
-//
-// By then the history has had time to learn from a GPU that only queues, and frames would be aimed
-// past its backlog. So this one overlaps, and the work has outgrown the lone times.
-fn Pacer.doubts_lone_times(self, number: Size) -> Bool {
-  proved require number >= 1
-
-  slot = @slot(number)
-  slot.may_overlap
-    and @now > slot.show_at
-    and number - @last_drawn_alone > @settings.history + @settings.buffers
-}
-
 // When the oldest unfinished drawing could have begun.
 fn Pacer.drawing_since(self, number: Size) -> Duration {
   proved require number >= 1
 
-  max(@slot(number).simulated_at, @last_drawn_at)
+  @drawing_times.could_begin_at(@slot(number).simulated_at)
 }
 
 fn Pacer.frame_time(self) -> Duration { @settings.period * @rate.interval }

@@ -55,6 +55,12 @@ internal fn Settings.fits(self, cost: Cost, margin: Duration, spacing: Duration)
     and cost.simulation + cost.drawing + margin <= spacing * (@buffers - 1)
 }
 
+// Whether a frame's times may count as repeats, going by the stages that it has finished. If it
+// doesn't fit the rate, starting sooner wouldn't save it.
+internal fn Settings.is_worth_allowing_for(self, cost: Cost, frame_time: Duration) -> Bool {
+  @fits(cost, @margin, frame_time)
+}
+
 // The interval films evenly and lasts the shortest frame time, and no shorter one does both.
 internal spec fn Settings.is_fastest(self, interval: Int) -> Bool {
   @permits(interval) and every shorter in 1..interval { not @permits(shorter) }
