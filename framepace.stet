@@ -10,7 +10,7 @@ pub module
 // A panic under the lock in `threads` would end the whole program.
 must only panic explicitly
 
-part pacer/aiming, pacer/effort
+part pacer/aiming, pacer/effort, pacer/refresh_rules
 
 import ./chain { Chain }
 import ./drawing_times { Drawing, DrawingTimes }
@@ -397,126 +397,19 @@ pub fn Pacer.signal_drawn(edit self, frame: Int, now: Duration) fails WrongFrame
 // Decides what the latest refresh shows. A frame that finished after that refresh waits for the
 // next one, however late this call is. Any due refreshes that passed without a call were missed.
 pub fn Pacer.refresh(edit self, now: Duration) -> Refresh {
-  spec latest = (old self).latest_refresh(now)
-
-  claim if result is :shown(shown) {
-    (old self).displayed() < shown.frame.number <= @fences().drawn
-      and @displayed() == shown.frame.number
-      and shown.frame.show_at <= shown.at
-      and @has_to_itself(shown.frame)
-      and shown.frame == @frame(shown.frame.number)
-  } else {
-    @displayed() == (old self).displayed()
-  }
-
-  // A ready frame is never held back.
-  claim (result == :not_due) == (@now < old @next_refresh)
-  claim if result is :blank | :missed { not @is_ready(@displayed() + 1, latest) }
-
-  claim if result is :shown(shown) {
-    shown.at == latest and @is_right_to_show(shown.frame.number, (old self).displayed(), shown.at)
-  }
-
-  // Pictures are evenly spaced and in step with the shutter, and from the first one on, each due
-  // refresh is counted once.
-  claim if result == :not_due {
-    @next_refresh == old @next_refresh
-  } else {
-    number = @schedule.due_after((old @schedule).number_at(@now), (old self).interval())
-    @next_refresh.micros() == min((old @schedule).time_of(number), end_of_time.micros())
-  }
-
-  claim if result != :not_due and @next_refresh < end_of_time {
-    @schedule.next_number() % min((old self).interval(), @settings.rate.camera_interval) == 0
-  }
-
-  // Two pictures are never fewer refreshes apart than the fastest interval.
-  claim if result is :shown(shown) {
-    shown.at.micros() == (old @schedule).time_of(@last_picture)
-      and (@now == end_of_time or @last_picture - old @last_picture >= @rate.fastest_interval)
-  } else {
-    @last_picture == old @last_picture
-  }
-
-  // Only a pulse moves a refresh.
-  claim @next_refresh == end_of_time or @schedule.agrees_with(old @schedule)
-
-  claim if (old self).displayed() == 0 { @report.missed == old @report.missed }
-  claim if (old self).displayed() > 0 and result != :not_due and @next_refresh < end_of_time {
-    (old self).has_due_before(
-      latest,
-      count: @report.missed - old @report.missed - Int(result == :missed),
-    )
-  }
-
-  claim if result is :shown(shown) {
-    @report.adds_frame(
-      old @report,
-      delay: shown.at - shown.frame.started_at,
-      is_late: shown.at != shown.frame.show_at,
-      discarded: shown.frame.number - (old self).displayed() - 1,
-    )
-  } else {
-    @report.has_same_frames(old @report)
-  }
-
-  // Every miss that's reported counts toward a drop, and nothing else does.
-  claim if result is :not_due | :blank { identical(@rate, old @rate) and @report == old @report }
-  claim if result is :blank | :missed { (result == :blank) == (@displayed() == 0) }
-  claim if result == :missed {
-    @report.missed > old @report.missed
-      and @rate.miss_run == if @completes_run(old self) { 0 } else { @run_after(old self) }
-  }
-
-  claim if result == :missed { @rate.good_frames == 0 }
-  claim @rate.miss_run <= @run_after(old self)
-  claim if @interval() > (old self).interval() { @completes_run(old self) }
-
-  // Misses have their whole effect even if they were slept through, and a frame is then shown.
-  claim if @report.missed > old @report.missed {
-    @rate.spare_run == 0
-      and @interval()
-        == if @completes_run(old self) {
-          (old @rate).slower_interval()
-        } else {
-          (old self).interval()
-        }
-  }
-
-  // The rate rises only with a frame that completes a run with time to spare.
-  claim @rate.spare_run <= old @rate.spare_run + 1
-  claim if @interval() < (old self).interval() {
-    result is :shown(_) and old @rate.spare_run + 1 == @settings.rate.spare_frames_to_recover
-  }
-
-  // A run of misses ends once enough frames that fit the rate have been shown since the latest
-  // miss. This frame comes after any misses that were slept through.
-  claim if result is :shown(shown) and @settings.is_in_range() {
-    before = old self
-    earlier = if @report.missed > before.report.missed { 0 } else { before.rate.good_frames }
-    good_frames = earlier + Int(before.fits_rate(shown.frame.number, shown.at))
-    ends_run = @completes_run(before) or good_frames == @settings.rate.good_frames_to_end_run
-    @rate.miss_run == (if ends_run { 0 } else { @run_after(before) })
-      and @rate.good_frames == (if @rate.miss_run == 0 { 0 } else { good_frames })
-  }
-
-  // Each frame with time to spare adds to the run toward recovery, and any other ends it. A whole
-  // run waits until at most one frame is in flight.
-  claim if result is :shown(shown) and @settings.is_in_range() {
-    before = old self
-    is_spare =
-      @report.missed == before.report.missed and before.has_time_to_spare(shown.frame.number)
-    is_last = before.rate.spare_run + 1 == @settings.rate.spare_frames_to_recover
-    recovers = is_spare and is_last and @chain.started <= shown.frame.number + 1
-    @rate.spare_run
-        == (if is_spare and not recovers { before.rate.spare_run + Int(not is_last) } else { 0 })
-      and (if recovers {
-        @interval() == before.rate.faster_interval()
-      } else {
-        @interval() >= before.interval()
-      })
-  }
-
+  // Each of these rules is spelled out in pacer/refresh_rules.stet.
+  claim @gives_the_right_kind_of_answer(old self, result)
+  claim @shows_the_right_frame(old self, result)
+  claim @holds_back_no_ready_frame(old self, result)
+  claim @keeps_step(old self, result)
+  claim @moves_no_refresh(old self)
+  claim @keeps_pictures_apart(old self, result)
+  claim @reports_each_miss_once(old self, result)
+  claim @reports_its_frame(old self, result)
+  claim @changes_nothing_if_idle(old self, result)
+  claim @keeps_the_run_of_misses(old self, result)
+  claim @drops_just_after_a_run_of_misses(old self)
+  claim @recovers_just_after_a_spare_run(old self, result)
   claim @now == max(old @now, now)
   claim never allocates
 
@@ -593,20 +486,6 @@ spec fn Pacer.latest_refresh(self, now: Duration) -> Duration {
   @schedule.latest_refresh(max(@now, now))
 }
 
-// Exactly this many due refreshes come before `at`, beginning with the next one.
-spec fn Pacer.has_due_before(self, at: Duration, count: Int) -> Bool {
-  @schedule.is_first_turn_from(count, at, @interval())
-}
-
-// The run of misses that a refresh began with, plus those that it has reported.
-spec fn Pacer.run_after(self, before: Pacer) -> Int {
-  before.rate.miss_run + @report.missed - before.report.missed
-}
-
-spec fn Pacer.completes_run(self, before: Pacer) -> Bool {
-  @run_after(before) >= @settings.rate.misses_to_drop
-}
-
 // The frame has the buffer that the rotation gives it, and no other frame that's on the screen or
 // in flight has that one.
 spec fn Pacer.has_to_itself(self, frame: Frame) -> Bool {
@@ -614,41 +493,6 @@ spec fn Pacer.has_to_itself(self, frame: Frame) -> Bool {
     and every other in max(@chain.shown, 1)..@chain.started + 1 {
       other == frame.number or (other - 1) % @settings.buffers != frame.buffer
     }
-}
-
-// Queued display takes the oldest frame, and newest-only the last of those that are ready in a row.
-spec fn Pacer.is_right_to_show(self, number: Int, previous: Int, at: Duration) -> Bool {
-  number > previous and @is_ready(number, at) and match @settings.mode {
-    :queued => number == previous + 1
-    :newest_only => not @is_ready(number + 1, at)
-  }
-}
-
-// The frame was finished by this refresh, and isn't meant for a later one.
-spec fn Pacer.is_ready(self, number: Int, at: Duration) -> Bool {
-  slot = @slot_of(number)
-  number <= @chain.drawn and max(slot.drawn_at, slot.show_at) <= at
-}
-
-// A frame that's shown within the time that its buffer has needs no room for the margin.
-spec fn Pacer.fits_rate(self, number: Int, shown_at: Duration) -> Bool {
-  slot = @slot_of(number)
-  budget = @settings.period.micros() * @interval()
-  kept_up = (shown_at - slot.started_at).micros() <= budget * (@settings.buffers - 1)
-  margin = if kept_up { 0s } else { @settings.margin }
-  @settings.allows(slot.cost.simulation, slot.cost.drawing, margin, budget)
-}
-
-// The next faster rate, less the spare share, allows the frame's times and the predicted ones.
-spec fn Pacer.has_time_to_spare(self, number: Int) -> Bool {
-  cost = @slot_of(number).cost
-  @interval() > @rate.fastest_interval
-    and @settings.allows(
-      max(cost.simulation, @simulation_times.safe()),
-      max(cost.drawing, @drawing_times.history.safe()),
-      @settings.margin,
-      @settings.period.micros() * @rate.faster_interval() * (100 - @settings.spare_percent) / 100,
-    )
 }
 
 fn Pacer.frame_to_show(self, at: Duration) -> Size? {
