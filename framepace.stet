@@ -98,7 +98,7 @@ pub type Pacer {
   // its thread takes to wake.
   simulating_since: Duration = 0s,
   last_show_at: Duration = 0s,
-  // The latest refresh at the last call of `count_overdue` that found a due one waiting.
+  // The last refresh that was promised because a sleeping display's misses were counted up to it.
   counted_up_to: Duration = 0s,
   // The number of the refresh that showed the latest picture.
   last_picture: ProofOnly<Int> = proof_only(0),
@@ -238,24 +238,37 @@ fn Pacer.last_promised(self) -> Duration {
   max(max(@next_refresh, @last_show_at), max(@plan?.show_at else 0s, @counted_up_to))
 }
 
-// Counts the due refreshes that have been slept through by `now`, which the next `refresh` will
-// report as missed. The latest refresh isn't one of them, since that call could still show a
-// picture there. It's promised from now on, so that no pulse can take the count back.
-internal fn Pacer.count_overdue(edit self, now: Duration) -> Int {
-  spec latest = (old self).latest_refresh(now)
-
+// The due refreshes that have been slept through by `now`, which the next `refresh` will report as
+// missed. The latest refresh isn't one of them, since that call could still show a picture there.
+internal fn Pacer.overdue_misses(self, now: Duration) -> Int {
   claim if @displayed() > 0 and max(@now, now) >= @next_refresh {
-    @has_due_before(latest, count: result) and @last_promised() >= latest
+    @has_due_before(@latest_refresh(now), count: result)
   } else {
     result == 0
   }
 
   claim never allocates
 
+  latest = @refresh_awaiting_display(now) else return 0
+  @schedule.turn_from(latest, @rate.interval)
+}
+
+// Keeps pulses from moving the refreshes that have come while the display sleeps. If one moved back
+// into the future, it would take back an overdue miss that a caller has already been told of.
+internal fn Pacer.promise_past_refreshes(edit self, now: Duration) {
+  claim if @displayed() > 0 and max(@now, now) >= @next_refresh {
+    @last_promised() >= (old self).latest_refresh(now)
+  }
+
+  claim never allocates
+
+  if @refresh_awaiting_display(now) is some(latest) { @counted_up_to = latest }
+}
+
+// The latest refresh, if there's been a first picture, and a call of `refresh` is due.
+fn Pacer.refresh_awaiting_display(self, now: Duration) -> Duration? {
   time = max(@now, now)
-  if @chain.shown == 0 or time < @next_refresh { return 0 }
-  @counted_up_to = @schedule.latest_refresh(time)
-  @schedule.turn_from(@counted_up_to, @rate.interval)
+  if @chain.shown == 0 or time < @next_refresh { none } else { @schedule.latest_refresh(time) }
 }
 
 // Starts the next frame if a buffer is free and it's no longer safe to wait.

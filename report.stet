@@ -1,5 +1,7 @@
 // Totals of what has reached the screen, how fresh it was, and how well it kept to the camera.
 
+import ./rate { Count }
+
 pub type Report {
   // Due refreshes that got a new picture, and those that didn't. Counting begins at the first
   // picture.
@@ -38,7 +40,9 @@ pub fn Report.mean_delay(self) -> Duration {
   if @shown == 0 { 0s } else { @total_delay / @shown }
 }
 
-internal fn Report.record_misses(edit self, count: Int) {
+internal fn Report.with_misses(self, missed: Int) -> Report { Report { ..self, missed } }
+
+internal fn Report.record_misses(edit self, count: Count) {
   @missed = @missed.checked_add(count) else panic("fewer than 2^63 refreshes are missed")
 }
 

@@ -45,9 +45,10 @@ pub port type SwapChain<B: Owned> {
   wakeups: [Notify; 3],
   runners: [Runner?; 3] = [none, none, none],
   is_closed: Bool = false,
-  // The misses that the pacer won't report until a hung display wakes, as last counted.
+  // A hang's misses are overdue until the display wakes, and only then enter the pacer's report.
+  // This is how many were overdue when the chain last looked, which it stops doing at the close.
   overdue: Int = 0,
-  // How many of those were in the last report that was taken, and so have to be left out.
+  // How many were overdue when a report was last taken. That report had them, so the next mustn't.
   overdue_taken: Int = 0,
 }
 
@@ -136,10 +137,12 @@ pub fn SwapChain.interval(self) -> Count { @pacer.interval() }
 // Even if the display hangs, a due refresh counts as missed once the refresh after it has come.
 pub fn SwapChain.report(edit self) -> Report uses Clock, tasks {
   // If a panic has stopped every stage, none is left to close the chain.
-  if @is_over() { @close() } else { @count_overdue() }
-  var report = copy @pacer.report
-  report.record_misses(@overdue - @overdue_taken)
-  report
+  if @is_over() { @close() } else { @update_overdue() }
+
+  // Each miss is either in the pacer's report or overdue, so this total doesn't fall as the display
+  // wakes. It therefore still includes those that the last take had.
+  known_misses = @pacer.report.missed + @overdue
+  @pacer.report.with_misses(known_misses - @overdue_taken)
 }
 
 pub fn SwapChain.take_report(edit self) -> Report uses Clock, tasks {
@@ -158,7 +161,7 @@ pub fn SwapChain.pulse(edit self, time: Duration) { @pacer.pulse(time) }
 // Ends each stage once it has finished its current frame. Frames in flight aren't shown, and no
 // later refresh counts as missed.
 pub fn SwapChain.close(edit self) uses Clock, tasks {
-  @count_overdue()
+  @update_overdue()
   @is_closed = true
   for wakeup in @wakeups { wakeup.wake_all() }
 }
@@ -223,8 +226,11 @@ fn SwapChain.is_over(self) -> Bool {
   @is_closed or @runners.any(runner => runner?.unit.has_ended() else false)
 }
 
-fn SwapChain.count_overdue(edit self) {
-  if not @is_closed { @overdue = @pacer.count_overdue(@now()) }
+fn SwapChain.update_overdue(edit self) {
+  if @is_closed { return }
+  now = @now()
+  @overdue = @pacer.overdue_misses(now)
+  @pacer.promise_past_refreshes(now)
 }
 
 fn SwapChain.lend(edit self, frame: Frame) -> Lease<B> {
