@@ -51,6 +51,17 @@ test "the wall locks to a camera at 59.94 fps, and carries on when the pulses st
   expect gaps(pictures_since(stage, 60100ms)).all(gap => gap == 16667us)
 }
 
+// Moves are two pictures apart here, which is 40 refreshes, and each is of 125 us at most.
+test "a fast wall at a slow rate locks only if its period is within a few microseconds" {
+  (period, locks) = each((4167us, false), (4171us, true))
+  rate = RateRules { camera_interval: 10, max_interval: 20 }
+  var stage = Rehearsal(in_each_mode(Settings { period, rate, min_frame_time: period * 20 }))
+  for frame in 0..1438 { stage.pulse_at(5ms + 1001s * frame / 24_000) }
+  stage.run(1m, _ => work(2ms, 81340us))
+  expect stage.pulse_errors.size == 1438
+  expect stage.pulse_errors[480..].all(error => (error.abs() <= 100us) == locks)
+}
+
 test "a pulse on a refresh between two shutters pulls the wall a whole refresh, gradually" {
   var stage = Rehearsal(in_each_mode(filmed_at_25_fps))
 
