@@ -9,7 +9,7 @@ There are none.
 3. Displayed frame numbers never go backward, and queued display never skips one.
 4. The rate drops just when the configured number of misses come with fewer than `good_frames_to_end_run` fitting frames between each and the next, down to the slowest rate.
 5. The rate recovers only after the configured run of frames with time to spare, and only as far as the fastest interval. Two pictures are never fewer refreshes apart than that, however light the work is.
-6. Work that fits the rate starts as late as seems safe, and no later, in either mode. If it's steady, it misses no refresh, and trails the camera by no more than its own time and the margin. Pulses don't change that, if it would fit a period shorter by the largest move. If it's uneven, but repeats within the history's length and every frame fits, it stops missing refreshes.
+6. Work starts as late as seems safe, in either mode. Steady work that fits the rate misses no refresh, and trails the camera by no more than its own time and the margin. Pulses don't change that, if it would fit a period shorter by the largest move. Uneven work that repeats within the history's length, and whose every frame fits, stops missing refreshes.
 7. The reports tell the truth. From the first picture on, they count every due refresh once, as shown or as missed, however a swap chain's takes are cut or ended. The refresh that a late display wakes for counts too, even if it wasn't due.
 8. A stage's times rule out no refresh until it has been timed more often than there are buffers, whatever `history` is.
 9. Whatever the pulses, a promised refresh never moves, and no gap between refreshes differs from the period by more than the largest move.
